@@ -1,0 +1,93 @@
+// What the scribe knows: the names that he has heard, the roads between them, and how long each
+// road is said or known to be. A chart has no geometry, and knows nothing of the real country.
+//
+// Names, roads and merchants are known by their positions in their lists.
+import ./compass { Heading }
+
+pub type Days = Int where it >= 1
+
+// How long a road is, and which way it runs from its start.
+pub data Leg { days: Days, heading: Heading }
+
+pub data Road { from: Int, to: Int, teller: Int, rumor: Leg, traveled: Leg? = none }
+
+// The leg that the map shows, and is drawn to fit.
+pub fn Road.believed(self) -> Leg {
+  claim if @traveled is some(leg) { result == leg } else { result == @rumor }
+
+  @traveled else @rumor
+}
+
+pub fn Road.is_traveled(self) -> Bool { @traveled is not none }
+
+// A place is one town on the parchment, which may have several names. It's known by one of them,
+// and `places` gives that one for each name.
+pub type Chart { pub readonly roads: List<Road>, pub readonly places: List<Int> }
+  claim every road in @roads {
+    0 <= road.from < @places.size and 0 <= road.to < @places.size
+  }
+  claim every place in @places { 0 <= place < @places.size and @places[place] == place }
+
+// A chart on which every name is a place of its own.
+pub fn Chart.new(name_count: Size, take roads: List<Road>) -> Chart {
+  require roads.all(road => 0 <= road.from < name_count and 0 <= road.to < name_count)
+  claim result.roads == roads and result.places.size == name_count
+  claim every name in 0..name_count { result.places[name] == name }
+
+  Chart { roads, places: List.filled_by(name_count, name => name) }
+}
+
+pub fn Chart.has_name(self, name: Int) -> Bool { 0 <= name < @places.size }
+
+pub fn Chart.is_one_place(self, a: Int, b: Int) -> Bool { @places[a] == @places[b] }
+
+// Whether a road ends at the place that has this name.
+pub fn Chart.meets(self, road: Int, name: Int) -> Bool {
+  @is_one_place(@roads[road].from, name) or @is_one_place(@roads[road].to, name)
+}
+
+pub fn Chart.roads_at(self, name: Int) -> List<Int> {
+  require @has_name(name)
+  claim every road: Int {
+    result.has(road) == (0 <= road < @roads.size and @meets(road, name))
+  }
+
+  var found = List<Int>()
+  for road in 0..@roads.size {
+    if @meets(road, name) { found.push(road) }
+  }
+
+  found
+}
+
+// The name at the other end of a road, for someone who sets out from `name`.
+pub fn Chart.far_end(self, road: Int, name: Int) -> Int {
+  if @is_one_place(@roads[road].from, name) { @roads[road].to } else { @roads[road].from }
+}
+
+// Writes down what a road was found to be.
+pub fn Chart.record(edit self, road: Int, leg: Leg) {
+  require 0 <= road < @roads.size
+  claim @places == old @places and @roads.size == old @roads.size
+  claim @roads[road] == Road { ..old @roads[road], traveled: leg }
+  claim every other in 0..@roads.size { other == road or @roads[other] == old @roads[other] }
+
+  @roads[road].traveled = leg
+}
+
+// Makes one place of two, which is then known as the first was.
+pub fn Chart.merge(edit self, kept: Int, joined: Int) {
+  require @has_name(kept) and @has_name(joined)
+  claim @roads == old @roads and @places.size == old @places.size
+  claim every name in 0..@places.size {
+    @places[name] == old @places[if (old self).is_one_place(name, joined) { kept } else { name }]
+  }
+
+  // The merged town has every road of both, and no others.
+  claim every road in 0..@roads.size {
+    @meets(road, kept) == ((old self).meets(road, kept) or (old self).meets(road, joined))
+  }
+
+  (stays, goes) = (@places[kept], @places[joined])
+  @places = @places.map(place => if place == goes { stays } else { place })
+}
