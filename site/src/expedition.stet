@@ -1,0 +1,169 @@
+// The traveler's journeys, and what they teach the scribe. This is the only code that changes a
+// chart, so the rules of the game are claimed here.
+import ./chart { Chart, Days, Leg, Road }
+
+// What's really so: the town that each name belongs to, and the leg that each road is.
+pub data Truth { towns: List<Int>, legs: List<Leg> }
+
+// One journey along one road. `from` and `to` are the names that the map showed when she set out,
+// and `known_as` is the name that she already had for the town, if that was another.
+pub data Journey { road: Int, from: Int, to: Int, days: Days, is_first_time: Bool, known_as: Int? }
+
+pub type Expedition {
+  truth: Truth,
+  pub readonly chart: Chart,
+  pub readonly here: Int,
+  pub readonly is_visited: List<Bool>,
+  pub readonly journeys: List<Journey>,
+}
+  claim @truth.towns.size == @chart.places.size and @is_visited.size == @chart.places.size
+  claim @truth.legs.size == @chart.roads.size
+  claim @chart.has_name(@here) and @is_visited[@here]
+  // Every road that she has ever traveled is shown as it really is, whatever was said of it.
+  claim every journey in @journeys {
+    0 <= journey.road < @chart.roads.size
+      and @chart.roads[journey.road].believed() == @truth.legs[journey.road]
+  }
+  // Two real towns are never drawn as one.
+  claim every a in 0..@chart.places.size {
+    every b in 0..@chart.places.size {
+      if @chart.is_one_place(a, b) { @truth.towns[a] == @truth.towns[b] }
+    }
+  }
+  // Two names are one place just when she has been to both, and found the same town.
+  claim every a in 0..@chart.places.size {
+    every b in 0..@chart.places.size {
+      @chart.is_one_place(a, b)
+        == (a == b or (@is_visited[a] and @is_visited[b] and @truth.towns[a] == @truth.towns[b]))
+    }
+  }
+
+pub fn Expedition.new(take truth: Truth, take roads: List<Road>, home: Int) -> Expedition {
+  require 0 <= home < truth.towns.size and truth.legs.size == roads.size
+  require roads.all(road => 0 <= road.from < truth.towns.size and 0 <= road.to < truth.towns.size)
+
+  name_count = truth.towns.size
+  is_visited = List.filled_by(name_count, name => name == home)
+  Expedition { truth, chart: Chart(name_count, roads), here: home, is_visited, journeys: [] }
+}
+
+pub fn Expedition.can_take(self, road: Int) -> Bool {
+  0 <= road < @chart.roads.size and @chart.meets(road, @here)
+}
+
+// Returns false, and changes nothing, if the road doesn't start where she is.
+pub fn Expedition.travel(edit self, road: Int) -> Bool {
+  spec before = old @chart
+  claim result == (old self).can_take(road)
+  claim if not result { identical(self, old self) }
+  claim @truth == old @truth
+  claim if result {
+    @here == before.far_end(road, old @here)
+      and @chart.roads[road].traveled == @truth.legs[road]
+      and @journeys.size == old @journeys.size + 1
+      and @journeys[..@journeys.size - 1] == old @journeys
+      and @journeys[@journeys.size - 1].road == road
+      and @journeys[@journeys.size - 1].days == @truth.legs[road].days
+  }
+
+  // She learns of no other road, and has been to no other new name.
+  claim every other in 0..before.roads.size {
+    other == road or @chart.roads[other] == before.roads[other]
+  }
+
+  claim every name in 0..before.places.size {
+    @is_visited[name] == (old @is_visited[name] or name == @here)
+  }
+
+  // No road is added, lost or moved.
+  claim @chart.roads.size == before.roads.size
+  claim every i, was in before.roads {
+    @chart.roads[i].from == was.from and @chart.roads[i].to == was.to
+  }
+
+  // No place loses a road, even if it's merged.
+  claim every name in 0..before.places.size {
+    every i in 0..before.roads.size {
+      if before.meets(i, name) { @chart.meets(i, name) }
+    }
+  }
+
+  if not @can_take(road) { return false }
+
+  there = @chart.far_end(road, @here)
+  known_as = @earlier_name(there)
+  journey = Journey {
+    road,
+    from: @chart.places[@here],
+    to: @chart.places[there],
+    days: @truth.legs[road].days,
+    is_first_time: not @chart.roads[road].is_traveled(),
+    known_as,
+  }
+
+  @chart.record(road, @truth.legs[road])
+  if known_as is some(earlier) { @chart.merge(earlier, there) }
+  @is_visited[there] = true
+  @here = there
+  @journeys.push(journey)
+  true
+}
+
+// If this name is new to her but the town isn't, returns the name that she knows the town by.
+fn Expedition.earlier_name(self, name: Int) -> Int? {
+  if @is_visited[name] { return none }
+  for other in 0..@truth.towns.size {
+    if @is_visited[other] and @truth.towns[other] == @truth.towns[name] { return other }
+  }
+
+  none
+}
+
+pub fn Expedition.days_gone(self) -> Int { @journeys.sum(journey => journey.days) }
+
+pub fn Expedition.is_tall_tale(self, road: Int) -> Bool {
+  @chart.roads[road].rumor != @truth.legs[road]
+}
+
+// How many of the map's mistakes of one kind she has put right.
+pub data Tally { found: Int, total: Int }
+
+pub fn Expedition.tall_tales(self) -> Tally {
+  tall = List.filled_by(@chart.roads.size, road => road).filter(road => @is_tall_tale(road))
+  Tally { found: tall.count(road => @chart.roads[road].is_traveled()), total: tall.size }
+}
+
+pub fn Expedition.doubled_towns(self) -> Tally {
+  name_count = @chart.places.size
+  Tally {
+    found: name_count - Set.of(@chart.places).size,
+    total: name_count - Set.of(@truth.towns).size,
+  }
+}
+
+// Whether there's nothing false left on the map, which ends the game.
+pub fn Expedition.is_map_true(self) -> Bool {
+  claim result == (has_true_roads(self) and has_each_town_once(self))
+
+  for i, road in @chart.roads {
+    if road.believed() != @truth.legs[i] { return false }
+  }
+
+  for a, town in @truth.towns {
+    for b, other in @truth.towns {
+      if town == other and not @chart.is_one_place(a, b) { return false }
+    }
+  }
+
+  true
+}
+
+spec fn has_true_roads(it: Expedition) -> Bool {
+  every i, road in it.chart.roads { road.believed() == it.truth.legs[i] }
+}
+
+spec fn has_each_town_once(it: Expedition) -> Bool {
+  every a, town in it.truth.towns {
+    every b, other in it.truth.towns { (town == other) == it.chart.is_one_place(a, b) }
+  }
+}
