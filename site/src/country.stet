@@ -1,0 +1,87 @@
+// The real country: its land, its towns and the roads between them.
+import random { Rng }
+import ./chart { Leg }
+import ./geometry { Point, distance, point }
+import ./terrain { Terrain }
+
+pub const town_count = 14
+
+// How far she goes in a day, in the units of the terrain.
+pub const day_length = 27.0
+
+const town_spacing = 118.0
+const longest_road = 9
+
+pub data Way { from: Int, to: Int, leg: Leg }
+pub data Country { terrain: Terrain, towns: List<Point>, ways: List<Way> }
+
+// Makes up countries until one is fit to play in.
+pub fn generate(edit rng: Rng) -> Country {
+  loop {
+    if propose(edit rng) is some(country) and country.is_playable() { return country }
+  }
+}
+
+fn propose(edit rng: Rng) -> Country? {
+  land = Terrain { seed: rng.next() }
+  sites = try found_towns(land, edit rng)
+  pairs = neighbors(sites)
+  towns = space_by_whole_days(sites, pairs)
+  ways = pairs.map(((from, to)) => Way { from, to, leg: measure(towns[from], towns[to]) })
+  Country { terrain: land, towns, ways }
+}
+
+// Returns none if the land has no room for all the towns.
+fn found_towns(land: Terrain, edit rng: Rng) -> List<Point>? {
+  var towns = List<Point>()
+  for _ in 0..1500 {
+    site = point(rng.float() * terrain.width, rng.float() * terrain.height)
+    if towns.all(town => distance(town, site) >= town_spacing) and land.is_inland(site, 26.0) {
+      towns.push(site)
+      if towns.size == town_count { return towns }
+    }
+  }
+
+  none
+}
+
+// Two towns have a road unless a third lies in the circle between them. This is the Gabriel graph,
+// which reaches every town, and in which no roads cross.
+fn neighbors(towns: [Point]) -> List<(Int, Int)> {
+  var pairs = List<(Int, Int)>()
+  for to, b in towns {
+    for from, a in towns[..to] {
+      if towns.all(third => (a - third).dot(b - third) >= 0.0) { pairs.push((from, to)) }
+    }
+  }
+
+  pairs
+}
+
+fn measure(from: Point, to: Point) -> Leg {
+  days = (distance(from, to) / day_length).round().to_int_clamped(1, 99)
+  Leg { days, heading: geometry.heading(from, to) }
+}
+
+// Nudges the towns until each road is a whole number of days, so that what she counts is exact.
+fn space_by_whole_days(sites: [Point], pairs: [(Int, Int)]) -> List<Point> {
+  lengths = pairs.map(((from, to)) => F64(measure(sites[from], sites[to]).days) * day_length)
+  var towns: List<Point> = copy sites
+  for _ in 0..300 {
+    for i, (from, to) in pairs { geometry.pull(edit towns, from, to, lengths[i], 1.0) }
+  }
+
+  towns
+}
+
+pub fn Country.ways_at(self, town: Int) -> Int {
+  @ways.count(way => way.from == town or way.to == town)
+}
+
+// Whole days don't always fit together, and nudging may have pushed a town into the sea.
+fn Country.is_playable(self) -> Bool {
+  @ways.size >= 22 and @towns.all(town => @terrain.is_inland(town, 20.0)) and @ways.all(way => {
+    days = distance(@towns[way.from], @towns[way.to]) / day_length
+    way.leg.days <= longest_road and days.is_near(F64(way.leg.days), 0.001)
+  })
+}

@@ -1,0 +1,44 @@
+// Points in the plane, with y pointing down the page, which is south.
+import vectors
+import ./compass { Heading }
+
+pub type Point = vectors.Vec2<F64>
+
+pub fn point(x: F64, y: F64) -> Point { vectors.vec2(x, y) }
+
+pub fn distance(a: Point, b: Point) -> F64 { (b - a).length() }
+
+// A step of one unit, at an angle that's measured clockwise from north.
+pub fn toward(radians: F64) -> Point { point(radians.sin(), -radians.cos()) }
+
+pub fn heading(from: Point, to: Point) -> Heading {
+  compass.nearest((to.x - from.x).atan2(from.y - to.y))
+}
+
+pub fn center(points: [Point]) -> Point {
+  require not points.is_empty()
+
+  point(points.sum(p => p.x), points.sum(p => p.y)) / F64(points.size)
+}
+
+// Moves two points along the line between them, a share of the way to being `length` apart.
+pub fn pull(edit points: [Point], a: Int, b: Int, length: F64, share: F64) {
+  gap = points[b] - points[a]
+  direction = gap.normalize() else point(1.0, 0.0)
+  shift = direction * ((gap.length() - length) * share / 2.0)
+  points[a] += shift
+  points[b] -= shift
+}
+
+expect heading(point(5.0, 5.0), point(5.0, 0.0)) == :n
+expect heading(point(5.0, 5.0), point(0.0, 10.0)) == :sw
+
+test "a step toward a heading has that heading" (wanted: Heading) {
+  expect heading(point(0.0, 0.0), toward(wanted.radians())) == wanted
+}
+
+test "a full pull gives the length, even to points that start in the same spot" {
+  var points = [point(1.0, 1.0), point(1.0, 1.0)]
+  pull(edit points, 0, 1, 4.0, 1.0)
+  expect points == [point(-1.0, 1.0), point(3.0, 1.0)]
+}

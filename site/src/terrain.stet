@@ -1,0 +1,42 @@
+// The shape of the real land.
+import extra/perlin
+import ./compass { Heading }
+import ./geometry { Point }
+
+pub const width = 1000.0
+pub const height = 720.0
+
+pub data Terrain { seed: u64 }
+
+// How far a spot is above the sea, which is at 0. It's noise on a dome that sinks toward the edges
+// of the world, so the land has sea all round it.
+pub fn Terrain.elevation(self, at: Point) -> F64 {
+  noise = perlin.Noise { grid_spacing: 340.0, seed: @seed, octaves: 5, gain: 0.52 }
+  across = (at.x / width * 2.0 - 1.0).abs()
+  down = (at.y / height * 2.0 - 1.0).abs()
+  shelf = max(max(across, down) - 0.78, 0.0)
+  noise.sample(at.x, at.y) * 0.9
+    + 0.34
+    - 0.52 * (across * across + down * down)
+    - 22.0 * shelf * shelf
+}
+
+pub fn Terrain.is_land(self, at: Point) -> Bool { @elevation(at) > 0.0 }
+
+// The elevations at a spot and in a ring round it.
+pub fn Terrain.around(self, at: Point, radius: F64) -> List<F64> {
+  ring = [Heading.n, :ne, :e, :se, :s, :sw, :w, :nw].map(way => geometry.toward(way.radians()))
+  [@elevation(at)] + ring.map(step => @elevation(at + step * radius))
+}
+
+pub fn Terrain.is_inland(self, at: Point, margin: F64) -> Bool {
+  @around(at, margin).all(elevation => elevation > 0.0)
+}
+
+test "the edges of the world are sea" (seed: u64, step: u8) {
+  terrain = Terrain { seed }
+  (x, y) = (F64(step) / 255.0 * width, F64(step) / 255.0 * height)
+  for (edge_x, edge_y) in [(x, 0.0), (x, height), (0.0, y), (width, y)] {
+    expect not terrain.is_land(geometry.point(edge_x, edge_y))
+  }
+}
