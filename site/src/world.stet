@@ -1,0 +1,123 @@
+// A world is a real country, and the tales that merchants tell of it.
+import random { Rng }
+import ./chart { Leg, Road }
+import ./country { Country, Way }
+import ./expedition { Expedition, Truth }
+import ./geometry { Point }
+import ./lore { Look, Merchant }
+
+pub type Seed = Int where 1 <= it <= 9999, "Choose a number from 1 to 9999."
+
+const doubled_count = 3
+const liar_count = 2
+
+pub data Name { text: Text, town: Int, look: Look }
+
+// `roads` are the tales, one for each of the country's ways and in the same order.
+pub data World { seed: Seed, country: Country, names: List<Name>, roads: List<Road>, home: Int }
+
+pub fn generate(seed: Seed) -> World {
+  var rng = random.new(seed)
+  land = country.generate(edit rng)
+  home = most_central(land.towns)
+  (towns, ways) = double_towns(land, home, edit rng)
+  roads = tell_tales(ways, edit rng)
+  World { seed, country: land, names: christen(towns, edit rng), roads, home }
+}
+
+pub fn World.set_out(self) -> Expedition {
+  truth = Truth { towns: @names.map(name => name.town), legs: @country.ways.map(way => way.leg) }
+  Expedition(truth, @roads, @home)
+}
+
+// Where the town that has this name really is.
+pub fn World.site(self, name: Int) -> Point { @country.towns[@names[name].town] }
+
+fn most_central(towns: [Point]) -> Int {
+  middle = geometry.center(towns)
+  List.filled_by(towns.size, town => town).min_by(town => geometry.distance(towns[town], middle))
+    else panic("a country has towns")
+}
+
+// Gives some towns a second name, under which some of their roads were reported. Returns the town
+// of each name, and the ways as they run between names.
+fn double_towns(land: Country, home: Int, edit rng: Rng) -> (List<Int>, List<Way>) {
+  var towns = List.filled_by(land.towns.size, town => town)
+  var ways = copy land.ways
+
+  // The busiest towns come first, since they have the most roads to share between two names.
+  var candidates = towns.filter(town => town != home)
+  rng.shuffle(edit candidates)
+  candidates.sort_by(town => -min(land.ways_at(town), 4))
+  for town in candidates {
+    if towns.size == land.towns.size + doubled_count { break }
+    split = split_town(land, ways, town, towns.size, edit rng)
+    if reaches_every_name(split, towns.size + 1) {
+      ways = split
+      towns.push(town)
+    }
+  }
+
+  (towns, ways)
+}
+
+// Hands the ways on one side of a town over to its second name.
+fn split_town(land: Country, ways: [Way], town: Int, second: Int, edit rng: Rng) -> List<Way> {
+  side = rng.below(16)
+  var own =
+    List.filled_by(ways.size, i => i).filter(i => ways[i].from == town or ways[i].to == town)
+  own.sort_by(i => {
+    outward = if ways[i].from == town {
+      ways[i].leg.heading
+    } else {
+      ways[i].leg.heading.opposite()
+    }
+
+    Int(outward.turned(side))
+  })
+
+  var split: List<Way> = copy ways
+  for i in own[..own.size / 2] {
+    if split[i].from == town { split[i].from = second } else { split[i].to = second }
+  }
+
+  split
+}
+
+fn reaches_every_name(ways: [Way], name_count: Int) -> Bool {
+  var reached = Set.of([0])
+  for _ in 0..name_count {
+    for way in ways {
+      if reached.has(way.from) { reached.add(way.to) }
+      if reached.has(way.to) { reached.add(way.from) }
+    }
+  }
+
+  reached.size == name_count
+}
+
+// A merchant either exaggerates every road or none, so one journey tells her which he is.
+fn tell_tales(ways: [Way], edit rng: Rng) -> List<Road> {
+  liars = rng.sample(List.filled_by(Merchant.all.size, merchant => merchant), liar_count)
+  var tellers = List.filled_by(ways.size, i => i % Merchant.all.size)
+  rng.shuffle(edit tellers)
+
+  var roads = List<Road>()
+  for i, way in ways {
+    rumor = if liars.has(tellers[i]) { exaggerate(way.leg, edit rng) } else { way.leg }
+    roads.push(Road { from: way.from, to: way.to, teller: tellers[i], rumor })
+  }
+
+  roads
+}
+
+fn exaggerate(leg: Leg, edit rng: Rng) -> Leg {
+  extra_days = (leg.days * rng.between(60, 120)).ceil_div(100)
+  Leg { days: leg.days + extra_days, heading: leg.heading.turned(rng.between(-1, 1)) }
+}
+
+fn christen(towns: [Int], edit rng: Rng) -> List<Name> {
+  texts = rng.sample(lore.town_names(), towns.size)
+  looks = rng.sample(lore.all_looks(), country.town_count)
+  List.filled_by(towns.size, i => Name { text: texts[i], town: towns[i], look: looks[towns[i]] })
+}
