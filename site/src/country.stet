@@ -10,7 +10,7 @@ pub const town_count = 14
 pub const day_length = 27.0
 
 const town_spacing = 118.0
-const longest_road = 9
+const longest_road = 10
 
 pub data Way { from: Int, to: Int, leg: Leg }
 pub data Country { terrain: Terrain, towns: List<Point>, ways: List<Way> }
@@ -36,7 +36,7 @@ fn found_towns(land: Terrain, edit rng: Rng) -> List<Point>? {
   var towns = List<Point>()
   for _ in 0..1500 {
     site = point(rng.float() * terrain.width, rng.float() * terrain.height)
-    if towns.all(town => distance(town, site) >= town_spacing) and land.is_inland(site, 26.0) {
+    if towns.all(town => distance(town, site) >= town_spacing) and land.is_inland(site, 32.0) {
       towns.push(site)
       if towns.size == town_count { return towns }
     }

@@ -21,6 +21,13 @@ pub fn center(points: [Point]) -> Point {
   point(points.sum(p => p.x), points.sum(p => p.y)) / F64(points.size)
 }
 
+// The point between `from` and `to` that's nearest to `target`.
+pub fn nearest_on(from: Point, to: Point, target: Point) -> Point {
+  span = to - from
+  if span.length() == 0.0 { return from }
+  from.mix(to, ((target - from).dot(span) / span.length_squared()).clamp(0.0, 1.0))
+}
+
 // Moves two points along the line between them, a share of the way to being `length` apart.
 pub fn pull(edit points: [Point], a: Int, b: Int, length: F64, share: F64) {
   gap = points[b] - points[a]

@@ -33,6 +33,14 @@ pub fn World.set_out(self) -> Expedition {
 // Where the town that has this name really is.
 pub fn World.site(self, name: Int) -> Point { @country.towns[@names[name].town] }
 
+// How many days the average name is from its true place, if the names are put at these spots. The
+// two maps are lined up by their centers.
+pub fn World.days_astray(self, spots: [Point]) -> F64 {
+  errors = List.filled_by(spots.size, name => spots[name] - @site(name) / country.day_length)
+  middle = geometry.center(errors)
+  errors.sum(error => geometry.distance(error, middle)) / F64(errors.size)
+}
+
 fn most_central(towns: [Point]) -> Int {
   middle = geometry.center(towns)
   List.filled_by(towns.size, town => town).min_by(town => geometry.distance(towns[town], middle))
@@ -51,7 +59,7 @@ fn double_towns(land: Country, home: Int, edit rng: Rng) -> (List<Int>, List<Way
   candidates.sort_by(town => -min(land.ways_at(town), 4))
   for town in candidates {
     if towns.size == land.towns.size + doubled_count { break }
-    split = split_town(land, ways, town, towns.size, edit rng)
+    split = split_town(ways, town, towns.size, edit rng)
     if reaches_every_name(split, towns.size + 1) {
       ways = split
       towns.push(town)
@@ -62,7 +70,7 @@ fn double_towns(land: Country, home: Int, edit rng: Rng) -> (List<Int>, List<Way
 }
 
 // Hands the ways on one side of a town over to its second name.
-fn split_town(land: Country, ways: [Way], town: Int, second: Int, edit rng: Rng) -> List<Way> {
+fn split_town(ways: [Way], town: Int, second: Int, edit rng: Rng) -> List<Way> {
   side = rng.below(16)
   var own =
     List.filled_by(ways.size, i => i).filter(i => ways[i].from == town or ways[i].to == town)

@@ -1,0 +1,101 @@
+// Where the scribe puts each town. He has only the chart to go by, and he works in days.
+//
+// The tales contradict each other, so the rumored roads are springs, which settle on a compromise.
+// The traveled roads are rods, which take their exact lengths whatever the springs want.
+import ./chart { Chart, Road }
+import ./geometry { Point, distance, point, pull }
+
+// The scribe leaves this many days round each town, and half as many beside a road, for lettering.
+const elbow_room = 3.6
+
+// Returns a spot for every name. The names of a merged town share one, so all their roads meet.
+pub fn spots(chart: Chart) -> List<Point> {
+  claim result.size == chart.places.size
+  claim every a in 0..result.size {
+    every b in 0..result.size {
+      if chart.is_one_place(a, b) { identical(result[a], result[b]) }
+    }
+  }
+
+  places = arrange(chart)
+  chart.places.map(place => places[place])
+}
+
+fn arrange(chart: Chart) -> List<Point> {
+  roads = chart.roads.map(road => {
+    Road { ..road, from: chart.places[road.from], to: chart.places[road.to] }
+  })
+
+  places = Set.of(chart.places).keys()
+  var points = List.filled(chart.places.size, point(0.0, 0.0))
+
+  for _ in 0..150 { sketch(edit points, roads, places) }
+  for _ in 0..200 {
+    spread_out(edit points, roads, places)
+    relax(edit points, roads)
+    hold_traveled(edit points, roads)
+  }
+
+  for _ in 0..400 { hold_traveled(edit points, roads) }
+  points
+}
+
+fn direction(road: Road) -> Point { geometry.toward(road.believed().heading.radians()) }
+
+// Moves each place to the average of where its roads say that it is. That gives the lengths no
+// special care, but it gets every town on the right side of its neighbors.
+fn sketch(edit points: [Point], roads: [Road], places: [Int]) {
+  for place in places {
+    var total = point(0.0, 0.0), weights = 0.0
+    for road in roads {
+      if road.from != place and road.to != place { continue }
+      span = direction(road) * F64(road.believed().days)
+      weight = if road.is_traveled() { 10.0 } else { 1.0 }
+      total += (if road.to == place { points[road.from] + span } else { points[road.to] - span })
+        * weight
+      weights += weight
+    }
+
+    if weights > 0.0 { points[place] = total / weights }
+  }
+}
+
+// Eases each road toward its length, and more gently toward its heading, which is only rough.
+fn relax(edit points: [Point], roads: [Road]) {
+  for road in roads {
+    pull(edit points, road.from, road.to, F64(road.believed().days), 0.1)
+    gap = points[road.to] - points[road.from]
+    turn = (direction(road) * gap.length() - gap) * 0.015
+    points[road.to] += turn
+    points[road.from] -= turn
+  }
+}
+
+fn hold_traveled(edit points: [Point], roads: [Road]) {
+  for road in roads {
+    if road.traveled is some(leg) { pull(edit points, road.from, road.to, F64(leg.days), 1.0) }
+  }
+}
+
+fn spread_out(edit points: [Point], roads: [Road], places: [Int]) {
+  for i, place in places {
+    for other in places[..i] {
+      if distance(points[place], points[other]) < elbow_room {
+        pull(edit points, place, other, elbow_room, 0.5)
+      }
+    }
+
+    for road in roads {
+      if road.from != place and road.to != place { clear_road(edit points, place, road) }
+    }
+  }
+}
+
+// A town that sat on another's road would seem to be connected to it.
+fn clear_road(edit points: [Point], place: Int, road: Road) {
+  away = points[place] - geometry.nearest_on(points[road.from], points[road.to], points[place])
+  shift = away.normalize_or_zero() * (max(elbow_room / 2.0 - away.length(), 0.0) * 0.2)
+  points[place] += shift
+  points[road.from] -= shift / 2.0
+  points[road.to] -= shift / 2.0
+}

@@ -1,0 +1,36 @@
+import ./chart { Leg }
+import ./helpers { wander }
+import ./world { Seed }
+
+fn drawn_days(chart: Chart) -> List<F64> {
+  points = spots(chart)
+  chart.roads.map(road => distance(points[road.from], points[road.to]))
+}
+
+test "rumors bend to a traveled road, and it doesn't bend to them" {
+  // The long side of this triangle is said to be longer than the other two together.
+  var chart = Chart(3, [
+    Road { from: 0, to: 1, teller: 0, rumor: Leg { days: 5, heading: :ne } },
+    Road { from: 1, to: 2, teller: 0, rumor: Leg { days: 5, heading: :se } },
+    Road { from: 0, to: 2, teller: 1, rumor: Leg { days: 16, heading: :e } },
+  ])
+  expect drawn_days(chart)[0] > 6.0
+
+  chart.record(0, Leg { days: 5, heading: :ne })
+  expect drawn_days(chart)[0].is_near(5.0, 0.001) and drawn_days(chart)[1] > 6.0
+}
+
+test "every traveled road is drawn to its true length" (seed: Seed, steps: u8) {
+  land = world.generate(seed)
+  chart = wander(land, steps % 50, seed).chart
+  for i, days in drawn_days(chart) {
+    expect days.is_finite()
+    if chart.roads[i].is_traveled() { expect days.is_near(F64(land.country.ways[i].leg.days), 0.1) }
+  }
+}
+
+test "the first map is well astray, and the last is within half a day" {
+  land = world.generate(each(1..=20))
+  expect land.days_astray(spots(land.set_out().chart)) > 1.0
+  expect land.days_astray(spots(wander(land, 1000).chart)) < 0.5
+}
