@@ -1,0 +1,32 @@
+// Turns points into SVG's paths and transforms.
+import ./geometry { Point }
+
+pub fn pair(at: Point) -> Text { "{at.x.to_fixed(1)} {at.y.to_fixed(1)}" }
+
+pub fn translate(at: Point) -> Text { "translate({pair(at)})" }
+
+pub fn line(points: [Point]) -> Text { "M" + points.map(pair).join("L") }
+
+pub fn lines(all: [List<Point>]) -> Text { all.map(points => line(points)).join("") }
+
+pub fn outlines(all: [List<Point>]) -> Text { all.map(points => line(points) + "Z").join("") }
+
+// A road bows a little to one side, and by the same share on the map as on the ground.
+pub data Curve { from: Point, bend: Point, to: Point }
+
+pub fn road_curve(road: Int, from: Point, to: Point) -> Curve {
+  bow = [0.12, -0.08, 0.06, -0.13, 0.09][road % 5]
+  Curve { from, bend: from.mix(to, 0.5) + (to - from).perpendicular() * bow, to }
+}
+
+pub fn Curve.at(self, share: F64) -> Point {
+  @from.mix(@bend, share).mix(@bend.mix(@to, share), share)
+}
+
+pub fn Curve.path(self) -> Text { "M{pair(@from)}Q{pair(@bend)} {pair(@to)}" }
+
+test "a road starts and ends at its towns, and bows between them" {
+  curve = road_curve(0, geometry.point(0.0, 0.0), geometry.point(100.0, 0.0))
+  expect curve.path() == "M0.0 0.0Q50.0 12.0 100.0 0.0"
+  expect [0.0, 0.5, 1.0].map(share => pair(curve.at(share))) == ["0.0 0.0", "50.0 6.0", "100.0 0.0"]
+}

@@ -1,0 +1,27 @@
+.sheet path { fill: none; stroke-linejoin: round; }
+.sheet .paper { fill: #d9d2ac; }
+.sheet .land { fill: #f0e0b6; fill-rule: evenodd; stroke: var(--ink); stroke-width: 1.4; }
+.ripple { stroke: #4f8a83; stroke-opacity: 0.13; }
+.ripple-1 { stroke-width: 36; }
+.ripple-2 { stroke-width: 20; }
+.ripple-3 { stroke-width: 8; stroke-opacity: 0.25; }
+.graticule { stroke: #8a4b2a; stroke-opacity: 0.28; stroke-width: 0.7; }
+.scorch { stroke: #8d6b3b; stroke-width: 3; }
+
+text { text-anchor: middle; fill: var(--ink); }
+
+.track { fill: none; stroke: #7a5c3c; stroke-width: 1.7; stroke-linecap: round; stroke-dasharray: 1 5; }
+.days circle { fill: #f7ecce; stroke: #7a5c3c; stroke-width: 0.8; }
+.days text { font-size: 13px; font-style: italic; }
+.traveled .track { stroke: var(--ink); stroke-width: 2.2; stroke-dasharray: none; }
+.traveled .days circle { fill: var(--ink); stroke: none; }
+.traveled .days text { fill: #f7ecce; font-style: normal; font-weight: bold; }
+
+.name {
+  font-size: 15px;
+  font-style: italic;
+  paint-order: stroke;
+  stroke: #f0e0b6;
+  stroke-width: 3.5;
+  stroke-linejoin: round;
+}
