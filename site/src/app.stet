@@ -12,7 +12,7 @@ view Page() {
   <main>
     <h1>"The Hearsay Map"</h1>
     <svg viewBox="0 0 {drawing.width} {drawing.height}" role="img" aria-label="The map">
-      <Sheet landscape={@shown.landscape}/>
+      <Sheet id="sheet" drawing={@shown}/>
       for i, road in @chart.roads key i {
         <InkedRoad road={road} curve={parchment.curve_of(i, @chart, @shown)}/>
       }

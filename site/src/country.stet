@@ -25,10 +25,10 @@ pub fn generate(edit rng: Rng) -> Country {
 fn propose(edit rng: Rng) -> Country? {
   land = Terrain { seed: rng.next() }
   sites = try found_towns(land, edit rng)
-  pairs = neighbors(sites)
-  towns = space_by_whole_days(sites, pairs)
-  ways = pairs.map(((from, to)) => Way { from, to, leg: measure(towns[from], towns[to]) })
-  Country { terrain: land, towns, ways }
+  ways =
+    neighbors(sites).map(((from, to)) => Way { from, to, leg: measure(sites[from], sites[to]) })
+  towns = settle(sites, ways)
+  Country { terrain: Terrain { ..land, towns }, towns, ways }
 }
 
 // Returns none if the land has no room for all the towns.
@@ -63,12 +63,18 @@ fn measure(from: Point, to: Point) -> Leg {
   Leg { days, heading: geometry.heading(from, to) }
 }
 
-// Nudges the towns until each road is a whole number of days, so that what she counts is exact.
-fn space_by_whole_days(sites: [Point], pairs: [(Int, Int)]) -> List<Point> {
-  lengths = pairs.map(((from, to)) => F64(measure(sites[from], sites[to]).days) * day_length)
+// She counts in whole days, and steers by the points of the compass. So the towns are nudged until
+// each road is exactly its days, and as near to its heading as that allows.
+fn settle(sites: [Point], ways: [Way]) -> List<Point> {
   var towns: List<Point> = copy sites
-  for _ in 0..300 {
-    for i, (from, to) in pairs { geometry.pull(edit towns, from, to, lengths[i], 1.0) }
+  for round in 0..300 {
+    for way in ways {
+      if round < 100 {
+        geometry.swing(edit towns, way.from, way.to, way.leg.heading, 0.08)
+      }
+
+      geometry.pull(edit towns, way.from, way.to, F64(way.leg.days) * day_length, 1.0)
+    }
   }
 
   towns
@@ -78,10 +84,15 @@ pub fn Country.ways_at(self, town: Int) -> Int {
   @ways.count(way => way.from == town or way.to == town)
 }
 
-// Whole days don't always fit together, and nudging may have pushed a town into the sea.
+// The days and headings don't always fit together, and nudging may have pushed a town into the sea.
 fn Country.is_playable(self) -> Bool {
-  @ways.size >= 22 and @towns.all(town => @terrain.is_inland(town, 20.0)) and @ways.all(way => {
-    days = distance(@towns[way.from], @towns[way.to]) / day_length
-    way.leg.days <= longest_road and days.is_near(F64(way.leg.days), 0.001)
-  })
+  @ways.size >= 22
+    and @towns.all(town => @terrain.is_inland(town, 20.0))
+    and @ways.all(way => way.leg.days <= longest_road and is_exact(way, @towns))
+}
+
+fn is_exact(way: Way, towns: [Point]) -> Bool {
+  (from, to) = (towns[way.from], towns[way.to])
+  way.leg == measure(from, to)
+    and (distance(from, to) / day_length).is_near(F64(way.leg.days), 0.001)
 }

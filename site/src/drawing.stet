@@ -1,18 +1,22 @@
 // One state of the parchment, in the units of the picture. A drawing says only where things are.
 // Which places a road joins is always read from the chart, so no redrawing can change that.
 import ./chart { Chart }
-import ./geometry { Point, point }
-import ./landscape { Landscape }
+import ./geometry { Point, bounds, point }
+import ./landscape { Landscape, Line }
 import ./layout
 import ./warp { Pin }
 import ./world { World }
 
 pub const width = 1000.0
 pub const height = 720.0
-const margin = 10.0
+const sea_margin = 50.0
 
-// `towns` has a spot for each name, and `day_length` is the scale.
-pub data Drawing { towns: List<Point>, landscape: Landscape, day_length: F64 }
+// How far the edge of the sheet may be pulled in from the edge of the picture.
+const most_pucker = 36.0
+
+// `towns` has a spot for each name, `edge` is the outline of the sheet, and `day_length` is the
+// scale.
+pub data Drawing { towns: List<Point>, landscape: Landscape, edge: Line, day_length: F64 }
 
 // The towns go where the chart puts them, and the real landscape is stretched to fit round them.
 pub fn draw(land: World, real: Landscape, chart: Chart) -> Drawing {
@@ -26,10 +30,11 @@ pub fn draw(land: World, real: Landscape, chart: Chart) -> Drawing {
   spots = layout.spots(chart)
   pins = pin_roads(land, spots)
   bent = real.moved(at => warp.bend(pins, at))
-  (offset, scale) = frame(bent.edge + spots)
+  (offset, scale) = frame(bent.coasts.flat_map(coast => coast) + spots)
   Drawing {
     towns: spots.map(at => at * scale + offset),
     landscape: bent.moved(at => at * scale + offset),
+    edge: pucker(pins),
     day_length: scale,
   }
 }
@@ -46,16 +51,29 @@ fn pin_roads(land: World, spots: [Point]) -> List<Pin> {
 
 // The offset and the scale that put all these points in the middle of the picture.
 fn frame(points: [Point]) -> (Point, F64) {
-  var low = points[0], high = points[0]
-  for at in points { (low, high) = (low.min(at), high.max(at)) }
-  size = high - low
-  scale = min((width - 2.0 * margin) / size.x, (height - 2.0 * margin) / size.y)
+  (low, high) = bounds(points)
+  room = (point(width, height) - 2.0 * sea_margin) / (high - low)
+  scale = min(room.x, room.y)
   (point(width, height) / 2.0 - low.mix(high, 0.5) * scale, scale)
+}
+
+// The sheet's edge bends with the map, and lies flat when the map is true. Its bend is damped, or
+// the sheet would leave the land too little of the picture.
+fn pucker(pins: [Pin]) -> Line {
+  corners = [point(0.0, 0.0), point(width, 0.0), point(width, height), point(0.0, height)]
+  flat = [0, 1, 2, 3].flat_map(i => landscape.rule(corners[i], corners[(i + 1) % 4]))
+  bent = flat.map(at => warp.bend(pins, at))
+  (low, high) = bounds(bent)
+  List.filled_by(flat.size, i => {
+    shift = (bent[i] - low) / (high - low) * point(width, height) - flat[i]
+    flat[i] + shift.map(along => most_pucker * (along / 130.0).tanh())
+  })
 }
 
 pub fn Drawing.mix(self, other: Drawing, share: F64) -> Drawing {
   Drawing {
     towns: landscape.mix_line(@towns, other.towns, share),
+    edge: landscape.mix_line(@edge, other.edge, share),
     landscape: @landscape.mix(other.landscape, share),
     day_length: @day_length + (other.day_length - @day_length) * share,
   }

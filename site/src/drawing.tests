@@ -5,8 +5,9 @@ import ./helpers { wander }
 test "the whole sheet and every town fit in the picture" {
   land = world.generate(each(1..=8))
   drawing = draw(land, landscape.survey(land), wander(land, each(0, 12)).chart)
-  for at in drawing.landscape.edge + drawing.towns {
-    expect 0.0 < at.x < width and 0.0 < at.y < height
+  for at in drawing.edge { expect 0.0 <= at.x <= width and 0.0 <= at.y <= height }
+  for at in drawing.towns {
+    expect most_pucker < at.x < width - most_pucker and most_pucker < at.y < height - most_pucker
   }
 }
 

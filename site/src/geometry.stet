@@ -21,11 +21,24 @@ pub fn center(points: [Point]) -> Point {
   point(points.sum(p => p.x), points.sum(p => p.y)) / F64(points.size)
 }
 
+// The top left and bottom right corners of the box round some points.
+pub fn bounds(points: [Point]) -> (Point, Point) {
+  var low = points[0], high = points[0]
+  for at in points { (low, high) = (low.min(at), high.max(at)) }
+  (low, high)
+}
+
 // The point between `from` and `to` that's nearest to `target`.
 pub fn nearest_on(from: Point, to: Point, target: Point) -> Point {
   span = to - from
   if span.length() == 0.0 { return from }
   from.mix(to, ((target - from).dot(span) / span.length_squared()).clamp(0.0, 1.0))
+}
+
+// Whether two lines cross, other than at an end.
+pub fn do_cross(a: Point, b: Point, c: Point, d: Point) -> Bool {
+  (b - a).cross(c - a) * (b - a).cross(d - a) < 0.0
+    and (d - c).cross(a - c) * (d - c).cross(b - c) < 0.0
 }
 
 // Moves two points along the line between them, a share of the way to being `length` apart.
@@ -35,6 +48,14 @@ pub fn pull(edit points: [Point], a: Int, b: Int, length: F64, share: F64) {
   shift = direction * ((gap.length() - length) * share / 2.0)
   points[a] += shift
   points[b] -= shift
+}
+
+// Turns the line from one point to another a share of the way toward a heading.
+pub fn swing(edit points: [Point], from: Int, to: Int, wanted: Heading, share: F64) {
+  gap = points[to] - points[from]
+  shift = (toward(wanted.radians()) * gap.length() - gap) * share / 2.0
+  points[to] += shift
+  points[from] -= shift
 }
 
 expect heading(point(5.0, 5.0), point(5.0, 0.0)) == :n

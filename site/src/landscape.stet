@@ -7,32 +7,25 @@ import ./world { World }
 
 pub type Line = List<Point>
 
-// `edge` is the outline of the sheet, and `graticule` has its ruled lines.
-pub data Landscape { edge: Line, graticule: List<Line>, coasts: List<Line> }
+pub data Landscape { graticule: List<Line>, coasts: List<Line> }
 
 pub fn survey(land: World) -> Landscape {
   shores = contour.trace(width, height, 8.0, at => land.country.terrain.elevation(at))
-  Landscape { edge: edge(), graticule: graticule(), coasts: shores.filter(shore => shore.size > 5) }
+  Landscape { graticule: graticule(), coasts: shores.filter(shore => shore.size > 5) }
 }
 
 // A straight line that has enough points to bend smoothly.
-fn rule(from: Point, to: Point) -> Line { List.filled_by(25, i => from.mix(to, F64(i) / 24.0)) }
+pub fn rule(from: Point, to: Point) -> Line { List.filled_by(25, i => from.mix(to, F64(i) / 24.0)) }
 
-fn edge() -> Line {
-  corners = [point(0.0, 0.0), point(width, 0.0), point(width, height), point(0.0, height)]
-  [0, 1, 2, 3].flat_map(i => rule(corners[i], corners[(i + 1) % 4]))
-}
-
+// It's ruled well past the edges of the world, so that it still covers the sheet when it's bent.
 fn graticule() -> List<Line> {
-  meridians = List.filled_by(7, i => F64(i + 1) * width / 8.0)
-  parallels = List.filled_by(5, i => F64(i + 1) * height / 6.0)
-  meridians.map(x => rule(point(x, 0.0), point(x, height)))
-    + parallels.map(y => rule(point(0.0, y), point(width, y)))
+  marks = List.filled_by(15, i => F64(i - 3) * 120.0)
+  marks.map(x => rule(point(x, -360.0), point(x, 1080.0)))
+    + marks[..13].map(y => rule(point(-360.0, y), point(1320.0, y)))
 }
 
 pub fn Landscape.moved(self, move: fn(Point) -> Point) -> Landscape {
   Landscape {
-    edge: @edge.map(move),
     graticule: @graticule.map(line => line.map(move)),
     coasts: @coasts.map(line => line.map(move)),
   }
@@ -41,7 +34,6 @@ pub fn Landscape.moved(self, move: fn(Point) -> Point) -> Landscape {
 // Both landscapes have to be bendings of the same one.
 pub fn Landscape.mix(self, other: Landscape, share: F64) -> Landscape {
   Landscape {
-    edge: mix_line(@edge, other.edge, share),
     graticule: mix_lines(@graticule, other.graticule, share),
     coasts: mix_lines(@coasts, other.coasts, share),
   }

@@ -5,7 +5,8 @@
 import ./chart { Chart, Road }
 import ./geometry { Point, distance, point, pull }
 
-// The scribe leaves this many days round each town, and half as many beside a road, for lettering.
+// The scribe leaves this many days round each town, and somewhat fewer beside a road, for
+// lettering.
 const elbow_room = 3.6
 
 // Returns a spot for every name. The names of a merged town share one, so all their roads meet.
@@ -21,6 +22,19 @@ pub fn spots(chart: Chart) -> List<Point> {
   chart.places.map(place => places[place])
 }
 
+// Whether no roads cross, and the map is small enough in days to be drawn at a good size.
+pub fn is_legible(chart: Chart) -> Bool {
+  points = spots(chart)
+  (low, high) = geometry.bounds(points)
+  high.x - low.x < 38.0
+    and high.y - low.y < 23.0
+    and not chart.roads.any(a => chart.roads.any(b => do_cross(points, a, b)))
+}
+
+fn do_cross(points: [Point], a: Road, b: Road) -> Bool {
+  geometry.do_cross(points[a.from], points[a.to], points[b.from], points[b.to])
+}
+
 fn arrange(chart: Chart) -> List<Point> {
   roads = chart.roads.map(road => {
     Road { ..road, from: chart.places[road.from], to: chart.places[road.to] }
@@ -31,6 +45,7 @@ fn arrange(chart: Chart) -> List<Point> {
 
   for _ in 0..150 { sketch(edit points, roads, places) }
   for _ in 0..200 {
+    untangle(edit points, roads)
     spread_out(edit points, roads, places)
     relax(edit points, roads)
     hold_traveled(edit points, roads)
@@ -64,16 +79,27 @@ fn sketch(edit points: [Point], roads: [Road], places: [Int]) {
 fn relax(edit points: [Point], roads: [Road]) {
   for road in roads {
     pull(edit points, road.from, road.to, F64(road.believed().days), 0.1)
-    gap = points[road.to] - points[road.from]
-    turn = (direction(road) * gap.length() - gap) * 0.015
-    points[road.to] += turn
-    points[road.from] -= turn
+    geometry.swing(edit points, road.from, road.to, road.believed().heading, 0.08)
   }
 }
 
 fn hold_traveled(edit points: [Point], roads: [Road]) {
   for road in roads {
     if road.traveled is some(leg) { pull(edit points, road.from, road.to, F64(leg.days), 1.0) }
+  }
+}
+
+// No merchant told of a crossroads. Where two roads cross, the end that overshoots least goes back.
+fn untangle(edit points: [Point], roads: [Road]) {
+  for i, a in roads {
+    for b in roads[..i] {
+      if not do_cross(points, a, b) { continue }
+      ends = [(a.from, b), (a.to, b), (b.from, a), (b.to, a)]
+      (place, road) = ends.min_by(((end, other)) => offset(points, end, other).length())
+        else panic("there are four ends")
+      back = offset(points, place, road)
+      shove(edit points, place, road, -(back + back.normalize_or_zero() * 0.5))
+    }
   }
 }
 
@@ -93,8 +119,20 @@ fn spread_out(edit points: [Point], roads: [Road], places: [Int]) {
 
 // A town that sat on another's road would seem to be connected to it.
 fn clear_road(edit points: [Point], place: Int, road: Road) {
-  away = points[place] - geometry.nearest_on(points[road.from], points[road.to], points[place])
-  shift = away.normalize_or_zero() * (max(elbow_room / 2.0 - away.length(), 0.0) * 0.2)
+  away = offset(points, place, road)
+  shortfall = elbow_room * 0.6 - away.length()
+  if shortfall > 0.0 {
+    shove(edit points, place, road, away.normalize_or_zero() * shortfall * 0.3)
+  }
+}
+
+// The step to a place from the nearest point of a road.
+fn offset(points: [Point], place: Int, road: Road) -> Point {
+  points[place] - geometry.nearest_on(points[road.from], points[road.to], points[place])
+}
+
+// Moves a place one way, and a road the other.
+fn shove(edit points: [Point], place: Int, road: Road, shift: Point) {
   points[place] += shift
   points[road.from] -= shift / 2.0
   points[road.to] -= shift / 2.0

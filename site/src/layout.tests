@@ -34,3 +34,14 @@ test "the first map is well astray, and the last is within half a day" {
   expect land.days_astray(spots(land.set_out().chart)) > 1.0
   expect land.days_astray(spots(wander(land, 1000).chart)) < 0.5
 }
+
+test "a chart whose roads can't help crossing isn't legible" {
+  var roads = List<Road>()
+  for to in 0..5 {
+    for from in 0..to {
+      roads.push(Road { from, to, teller: 0, rumor: Leg { days: 5, heading: :e } })
+    }
+  }
+
+  expect not is_legible(Chart(5, roads)) and is_legible(Chart(2, [roads[0]]))
+}

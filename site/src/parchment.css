@@ -1,12 +1,16 @@
 .sheet path { fill: none; stroke-linejoin: round; }
 .sheet .paper { fill: #d9d2ac; }
-.sheet .land { fill: #f0e0b6; fill-rule: evenodd; stroke: var(--ink); stroke-width: 1.4; }
+.sheet .land { fill: #f0e0b6; }
+.shore { stroke: var(--ink); stroke-width: 3; }
 .ripple { stroke: #4f8a83; stroke-opacity: 0.13; }
 .ripple-1 { stroke-width: 36; }
 .ripple-2 { stroke-width: 20; }
 .ripple-3 { stroke-width: 8; stroke-opacity: 0.25; }
 .graticule { stroke: #8a4b2a; stroke-opacity: 0.28; stroke-width: 0.7; }
-.scorch { stroke: #8d6b3b; stroke-width: 3; }
+.scorch { stroke: #8d5b25; stroke-opacity: 0.1; }
+.scorch-1 { stroke-width: 44; stroke-opacity: 0.06; }
+.scorch-2 { stroke-width: 18; }
+.scorch-3 { stroke-width: 4; stroke-opacity: 0.5; }
 
 text { text-anchor: middle; fill: var(--ink); }
 

@@ -1,23 +1,37 @@
 // The scribe's map. These views go inside an <svg> that's the size of a drawing.
+import math { pi }
 import ./chart { Chart, Road }
 import ./drawing { Drawing }
 import ./geometry { Point }
 import ./ink { Curve }
-import ./landscape { Landscape }
 import ./town_art { TownArt }
 import ./world { World }
 
-pub view Sheet(landscape: Landscape) {
-  live edge = ink.outlines([landscape.edge])
-  live coast = ink.outlines(landscape.coasts)
+// `id` tells this sheet from any other on the page.
+pub view Sheet(id: Literal, drawing: Drawing) {
+  live edge = ink.outlines([drawing.edge])
+  live coast = ink.outlines(drawing.landscape.coasts + drawing.towns.map(islet))
 
   <g class="sheet">
+    <clipPath id={id}><path d={@edge}/></clipPath>
     <path class="paper" d={@edge}/>
-    for ripple in 1..=3 { <path class="ripple ripple-{ripple}" d={@coast}/> }
-    <path class="land" d={@coast}/>
-    <path class="graticule" d={ink.lines(landscape.graticule)}/>
-    <path class="scorch" d={@edge}/>
+    <g clip-path="url(#{id})">
+      for ripple in 1..=3 { <path class="ripple ripple-{ripple}" d={@coast}/> }
+      <path class="shore" d={@coast}/>
+      <path class="land" d={@coast}/>
+      <path class="graticule" d={ink.lines(drawing.landscape.graticule)}/>
+      for scorch in 1..=3 { <path class="scorch scorch-{scorch}" d={@edge}/> }
+    </g>
   </g>
+}
+
+// If the tales put a town out at sea, the scribe invents an island for it. Inland, this is hidden.
+fn islet(town: Point) -> List<Point> {
+  radii = [27.0, 30.0, 26.0, 31.0, 35.0, 31.0, 28.0, 22.0, 25.0, 24.0, 32.0, 34.0, 29.0, 24.0]
+  List.filled_by(
+    radii.size,
+    i => town + geometry.toward(F64(i) * 2.0 * pi / F64(radii.size)) * radii[i],
+  )
 }
 
 pub fn curve_of(road: Int, chart: Chart, drawing: Drawing) -> Curve {

@@ -6,19 +6,23 @@ import ./geometry { Point }
 pub const width = 1000.0
 pub const height = 720.0
 
-pub data Terrain { seed: u64 }
+// Once there are towns, the land that's far from all of them sinks, which leaves the map no great
+// blank spaces.
+pub data Terrain { seed: u64, towns: List<Point> = [] }
 
 // How far a spot is above the sea, which is at 0. It's noise on a dome that sinks toward the edges
 // of the world, so the land has sea all round it.
 pub fn Terrain.elevation(self, at: Point) -> F64 {
-  noise = perlin.Noise { grid_spacing: 340.0, seed: @seed, octaves: 5, gain: 0.52 }
+  noise = perlin.Noise { grid_spacing: 340.0, seed: @seed, octaves: 5, gain: 0.57 }
   across = (at.x / width * 2.0 - 1.0).abs()
   down = (at.y / height * 2.0 - 1.0).abs()
   shelf = max(max(across, down) - 0.78, 0.0)
+  remoteness = max((@towns.map(town => geometry.distance(town, at)).min() else 0.0) - 66.0, 0.0)
   noise.sample(at.x, at.y) * 0.9
     + 0.34
     - 0.52 * (across * across + down * down)
     - 22.0 * shelf * shelf
+    - 0.009 * remoteness
 }
 
 pub fn Terrain.is_land(self, at: Point) -> Bool { @elevation(at) > 0.0 }

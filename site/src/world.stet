@@ -1,9 +1,10 @@
 // A world is a real country, and the tales that merchants tell of it.
 import random { Rng }
-import ./chart { Leg, Road }
+import ./chart { Chart, Leg, Road }
 import ./country { Country, Way }
 import ./expedition { Expedition, Truth }
 import ./geometry { Point }
+import ./layout
 import ./lore { Look, Merchant }
 
 pub type Seed = Int where 1 <= it <= 9999, "Choose a number from 1 to 9999."
@@ -16,13 +17,21 @@ pub data Name { text: Text, town: Int, look: Look }
 // `roads` are the tales, one for each of the country's ways and in the same order.
 pub data World { seed: Seed, country: Country, names: List<Name>, roads: List<Road>, home: Int }
 
+// Some tales make a map that's too tangled to read. Then the merchants are asked again, and if that
+// doesn't help, it's another country.
 pub fn generate(seed: Seed) -> World {
   var rng = random.new(seed)
-  land = country.generate(edit rng)
-  home = most_central(land.towns)
-  (towns, ways) = double_towns(land, home, edit rng)
-  roads = tell_tales(ways, edit rng)
-  World { seed, country: land, names: christen(towns, edit rng), roads, home }
+  loop {
+    land = country.generate(edit rng)
+    home = most_central(land.towns)
+    for _ in 0..8 {
+      (towns, ways) = double_towns(land, home, edit rng)
+      roads = tell_tales(ways, edit rng)
+      if layout.is_legible(Chart(towns.size, roads)) {
+        return World { seed, country: land, names: christen(towns, edit rng), roads, home }
+      }
+    }
+  }
 }
 
 pub fn World.set_out(self) -> Expedition {
@@ -120,7 +129,7 @@ fn tell_tales(ways: [Way], edit rng: Rng) -> List<Road> {
 }
 
 fn exaggerate(leg: Leg, edit rng: Rng) -> Leg {
-  extra_days = (leg.days * rng.between(60, 120)).ceil_div(100)
+  extra_days = (leg.days * rng.between(50, 100)).ceil_div(100)
   Leg { days: leg.days + extra_days, heading: leg.heading.turned(rng.between(-1, 1)) }
 }
 
