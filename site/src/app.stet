@@ -1,22 +1,33 @@
-import ./drawing
-import ./landscape
-import ./parchment { InkedRoad, InkedTown, Sheet }
-import ./world
-
-var seed: world.Seed = 1
-live land = world.generate(@seed)
-live chart = @land.set_out().chart
-live shown = drawing.draw(@land, landscape.survey(@land), @chart)
+import ./game
+import ./live_map { LiveMap }
+import ./roads_out { RoadsOut, Whereabouts }
 
 view Page() {
-  <main>
-    <h1>"The Hearsay Map"</h1>
-    <svg viewBox="0 0 {drawing.width} {drawing.height}" role="img" aria-label="The map">
-      <Sheet id="sheet" drawing={@shown}/>
-      for i, road in @chart.roads key i {
-        <InkedRoad road={road} curve={parchment.curve_of(i, @chart, @shown)}/>
-      }
-      for name, at in @shown.towns key name { <InkedTown land={@land} name={name} at={at}/> }
-    </svg>
-  </main>
+  <div class="desk">
+    <header>
+      <hgroup>
+        <h1>"The Hearsay Map"</h1>
+        <p>"Some of the merchants exaggerated. Travel their roads until the map is true."</p>
+      </hgroup>
+      <Tallies/>
+    </header>
+    <main class="table">
+      <div class="parchment"><LiveMap/></div>
+      <aside>
+        <Whereabouts/>
+        <RoadsOut/>
+      </aside>
+    </main>
+  </div>
+}
+
+view Tallies() {
+  live tales = game.expedition.tall_tales()
+  live towns = game.expedition.doubled_towns()
+
+  <dl class="tallies">
+    <div><dt>"Days gone"</dt><dd>"{game.expedition.days_gone()}"</dd></div>
+    <div><dt>"Tall tales caught"</dt><dd>"{@tales.found} of {@tales.total}"</dd></div>
+    <div><dt>"Twin towns merged"</dt><dd>"{@towns.found} of {@towns.total}"</dd></div>
+  </dl>
 }

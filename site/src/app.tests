@@ -1,10 +1,90 @@
-import test_tabs { css, open_tab }
+import test_tabs { BrowserTab, css, wait }
+import ./geometry { distance }
+import ./page_helpers { open_game, points_in, tallies, town_at, visit, whereabouts }
+import ./world
 
 with test_tabs
 
 test "the first map shows every name, and the days that each merchant told" {
-  tab = open_tab("/")
+  tab = open_game()
   first = world.generate(1)
   expect tab.texts(css(".town .name")) == first.names.map(name => name.text)
   expect tab.texts(css(".road .days")) == first.roads.map(road => "{road.rumor.days}")
+  expect tallies(tab) == ["0", "0 of 7", "0 of 3"]
+  expect whereabouts(tab) == ["Velm", "The town of the blue dome"]
+  expect tab.texts(css(".roads-out strong")) == ["Kessock", "Farrow", "Jorvale", "Yarrow", "Corvo"]
+}
+
+test "an exaggerated road ends early, and from then on shows its true length" {
+  tab = open_game()
+  tab.click("east-southeast: Yarrow 16 days, says Oda")
+  wait(1.55s)
+  expect whereabouts(tab) == ["Bound for Yarrow", "Day 4 of a rumored 16"]
+  expect tallies(tab) == ["0", "0 of 7", "0 of 3"]
+
+  wait(6s)
+  expect whereabouts(tab)[0] == "Yarrow" and tallies(tab) == ["8", "1 of 7", "0 of 3"]
+  expect tab.texts(css(".road.traveled .days")) == ["8"]
+  expect tab.is_visible("west-northwest: Velm 8 days, traveled")
+
+  visit(tab, ["Velm"])
+  expect tallies(tab) == ["16", "1 of 7", "0 of 3"]
+}
+
+test "traveled roads are drawn in proportion, and her pin is on her town" {
+  tab = open_game()
+  visit(tab, ["Yarrow", "Ilmen"])
+  (velm, yarrow, ilmen) = (town_at(tab, "Velm"), town_at(tab, "Yarrow"), town_at(tab, "Ilmen"))
+  expect (distance(velm, yarrow) / distance(yarrow, ilmen)).is_near(8.0 / 4.0, 0.01)
+  expect points_in(tab, ".token", "transform") == [ilmen]
+}
+
+test "twins become one town, which has the roads of both" {
+  tab = open_game()
+  visit(tab, ["Farrow", "Korda"])
+  expect tab.texts(css(".roads-out strong")) == ["Farrow", "Brannock"]
+
+  visit(tab, ["Farrow", "Velm", "Kessock"])
+  expect whereabouts(tab)[0] == "Korda" and tallies(tab) == ["39", "0 of 7", "1 of 3"]
+  expect tab.texts(css(".roads-out strong")) == ["Farrow", "Jorvale", "Velm", "Galata", "Brannock"]
+  expect tab.count(css(".town")) == 16 and tab.texts(css(".alias")) == ["or Kessock"]
+}
+
+// The towns that each road is drawn between, found by where its ends are in the picture.
+fn drawn_links(tab: BrowserTab) -> List<Text> {
+  towns = tab.texts(css(".town .name"))
+  spots = towns.map(town => town_at(tab, town))
+  List.filled_by(tab.count(css(".road")), road => {
+    curve = points_in(tab, ".road:nth-of-type({road + 1}) .track", "d")
+    [curve[0], curve[2]]
+      .map(end => towns[spots.find(end) else panic("a road ends nowhere")])
+      .join("-")
+  })
+}
+
+test "the roads join the same towns before, during and after a redrawing" {
+  tab = open_game()
+  first = world.generate(1)
+  links = first.roads.map(road => "{first.names[road.from].text}-{first.names[road.to].text}")
+  expect drawn_links(tab) == links
+
+  start = town_at(tab, "Yarrow")
+  tab.click("Travel to Yarrow")
+  wait(4.6s)
+  midway = town_at(tab, "Yarrow")
+  expect drawn_links(tab) == links
+  wait(3s)
+  expect midway != start and midway != town_at(tab, "Yarrow")
+  expect drawn_links(tab) == links
+
+  visit(tab, ["Jorvale", "Kessock", "Velm", "Farrow", "Korda"])
+  expect drawn_links(tab) == links.map(link => link.replace("Korda", "Kessock"))
+}
+
+test "a second click on a road doesn't take it twice" {
+  tab = open_game()
+  tab.click("Travel to Jorvale")
+  wait(1s)
+  visit(tab, ["Jorvale"])
+  expect whereabouts(tab)[0] == "Jorvale" and tallies(tab)[0] == "6"
 }

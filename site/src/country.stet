@@ -10,7 +10,7 @@ pub const town_count = 14
 pub const day_length = 27.0
 
 const town_spacing = 118.0
-const longest_road = 10
+const longest_road = 11
 
 pub data Way { from: Int, to: Int, leg: Leg }
 pub data Country { terrain: Terrain, towns: List<Point>, ways: List<Way> }
@@ -84,15 +84,13 @@ pub fn Country.ways_at(self, town: Int) -> Int {
   @ways.count(way => way.from == town or way.to == town)
 }
 
-// The days and headings don't always fit together, and nudging may have pushed a town into the sea.
+// Whole days don't always fit together, and nudging may have pushed a town into the sea.
 fn Country.is_playable(self) -> Bool {
   @ways.size >= 22
-    and @towns.all(town => @terrain.is_inland(town, 20.0))
+    and @towns.all(town => @terrain.is_inland(town, 14.0))
     and @ways.all(way => way.leg.days <= longest_road and is_exact(way, @towns))
 }
 
 fn is_exact(way: Way, towns: [Point]) -> Bool {
-  (from, to) = (towns[way.from], towns[way.to])
-  way.leg == measure(from, to)
-    and (distance(from, to) / day_length).is_near(F64(way.leg.days), 0.001)
+  (distance(towns[way.from], towns[way.to]) / day_length).is_near(F64(way.leg.days), 0.001)
 }

@@ -15,7 +15,7 @@ pub fn outlines(all: [List<Point>]) -> Text { all.map(points => line(points) + "
 pub data Curve { from: Point, bend: Point, to: Point }
 
 pub fn road_curve(road: Int, from: Point, to: Point) -> Curve {
-  bow = [0.12, -0.08, 0.06, -0.13, 0.09][road % 5]
+  bow = [0.08, -0.06, 0.04, -0.08, 0.06][road % 5]
   Curve { from, bend: from.mix(to, 0.5) + (to - from).perpendicular() * bow, to }
 }
 
@@ -27,6 +27,6 @@ pub fn Curve.path(self) -> Text { "M{pair(@from)}Q{pair(@bend)} {pair(@to)}" }
 
 test "a road starts and ends at its towns, and bows between them" {
   curve = road_curve(0, geometry.point(0.0, 0.0), geometry.point(100.0, 0.0))
-  expect curve.path() == "M0.0 0.0Q50.0 12.0 100.0 0.0"
-  expect [0.0, 0.5, 1.0].map(share => pair(curve.at(share))) == ["0.0 0.0", "50.0 6.0", "100.0 0.0"]
+  expect curve.path() == "M0.0 0.0Q50.0 8.0 100.0 0.0"
+  expect [0.0, 0.5, 1.0].map(share => pair(curve.at(share))) == ["0.0 0.0", "50.0 4.0", "100.0 0.0"]
 }

@@ -21,7 +21,8 @@ text { text-anchor: middle; fill: var(--ink); }
 .traveled .days circle { fill: var(--ink); stroke: none; }
 .traveled .days text { fill: #f7ecce; font-style: normal; font-weight: bold; }
 
-.name {
+.reach { fill: transparent; }
+.name, .alias {
   font-size: 15px;
   font-style: italic;
   paint-order: stroke;
@@ -29,3 +30,4 @@ text { text-anchor: middle; fill: var(--ink); }
   stroke-width: 3.5;
   stroke-linejoin: round;
 }
+.alias { font-size: 12px; fill: var(--vermilion); }

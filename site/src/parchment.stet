@@ -48,9 +48,15 @@ pub view InkedRoad(road: Road, curve: Curve, ...g) {
   </g>
 }
 
-pub view InkedTown(land: World, name: Int, at: Point, ...g) {
+pub view InkedTown(land: World, chart: Chart, name: Int, at: Point, ...g) {
   <g class="town" transform={ink.translate(at)} ...>
+    <circle class="reach" r="26" cy="-2"/>
     <TownArt look={land.names[name].look}/>
     <text class="name" y="19">{land.names[name].text}</text>
+    for other, place in chart.places key other {
+      if place == name and other != name {
+        <text class="alias" y="31">"or {land.names[other].text}"</text>
+      }
+    }
   </g>
 }

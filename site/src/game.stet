@@ -1,0 +1,89 @@
+// The state of the page: which world it is, where she has been, and what's moving.
+import ./drawing { Drawing }
+import ./landscape
+import ./world { Seed }
+
+const walking_ms_a_day = 420.0
+const redrawing_ms = 1500.0
+
+// She hurries along a road that she knows.
+const retracing_ms_a_day = 130.0
+
+// `share` is how much of the real road is behind her, and `inked_share` is how much of the road on
+// the map. They differ if the road was exaggerated, since she then arrives early.
+pub data Walk { road: Int, is_forward: Bool, share: F64 = 0.0, inked_share: F64 = 0.0 }
+
+var seed: Seed = 1
+pub var expedition = world.generate(1).set_out()
+
+pub live land = world.generate(@seed)
+pub live real = landscape.survey(@land)
+live latest = drawing.draw(@land, @real, @expedition.chart)
+
+pub var walk: Walk? = none
+
+// While the scribe redraws, this is the map that he started from, and how far he has got.
+var earlier: Drawing? = none
+var redrawn_share = 0.0
+
+pub live is_redrawing = @earlier is not none
+
+pub live shown = if @earlier is some(earlier) {
+  earlier.mix(@latest, @redrawn_share)
+} else {
+  @latest
+}
+
+pub action take_road(road: Int) {
+  skip if running
+
+  if not @expedition.can_take(road) { return }
+  await walk_along(road)
+  await arrive(road)
+  @walk = none
+}
+
+fn walk_along(road: Int) {
+  tale = copy @expedition.chart.roads[road]
+  is_forward = @expedition.chart.is_one_place(tale.from, @expedition.here)
+  days = F64(@land.country.ways[road].leg.days)
+  pace = if tale.is_traveled() { retracing_ms_a_day } else { walking_ms_a_day }
+  @walk = Walk { road, is_forward }
+  await animate(days * pace, share => {
+    @walk = Walk { road, is_forward, share, inked_share: share * days / F64(tale.believed().days) }
+  })
+}
+
+// She stays at her spot on the parchment while it bends, so the town seems to come to meet her.
+fn arrive(road: Int) {
+  ended = copy @walk else return
+  before = copy @latest
+  is_news = not @expedition.chart.roads[road].is_traveled()
+  _ = @expedition.travel(road)
+  if not is_news { return }
+
+  @earlier = before
+  @redrawn_share = 0.0
+  await animate(redrawing_ms, share => {
+    @redrawn_share = share * share * (3.0 - 2.0 * share)
+    @walk = Walk {
+      ..ended,
+      inked_share: ended.inked_share + (1.0 - ended.inked_share) * @redrawn_share,
+    }
+  })
+
+  @earlier = none
+}
+
+// Calls `show` on each frame, with a share that rises from 0 to 1.
+fn animate(milliseconds: F64, show: fn(F64)) {
+  var last_frame = await Window.next_frame(), elapsed = 0.0
+  while elapsed < milliseconds {
+    now = await Window.next_frame()
+
+    // A hidden tab gets no frames, so a long gap counts as a short one.
+    elapsed += min(now - last_frame, 250.0)
+    last_frame = now
+    show(min(elapsed / milliseconds, 1.0))
+  }
+}

@@ -1,0 +1,38 @@
+// The page tests play map number 1, which starts in Velm. Its twins are Kessock and Korda, Ulver
+// and Corvo, and Brannock and Ansk. Oda and Cosimo exaggerate, and these are their tales:
+//
+//     Oda:    Velm-Yarrow 16 (really 8), Velm-Corvo 11 (6), Farrow-Thole 11 (7), Sarn-Ulver 14 (7)
+//     Cosimo: Farrow-Ansk 11 (7), Durazzo-Ansk 10 (6), Dunmarrow-Brannock 10 (5)
+import test_tabs { BrowserTab, css, open_tab, wait }
+import ./geometry { Point }
+
+// A low frame rate keeps the tests quick.
+pub fn open_game() -> BrowserTab {
+  tab = open_tab("/")
+  tab.set_frame_rate(4)
+  tab
+}
+
+// Clicks each town on the map in turn, and waits for the journey and the redrawing.
+pub fn visit(tab: BrowserTab, towns: [Str]) {
+  for town in towns {
+    tab.click("Travel to {town}")
+    wait(8s)
+  }
+}
+
+pub fn tallies(tab: BrowserTab) -> List<Text> { tab.texts(css(".tallies dd")) }
+
+pub fn whereabouts(tab: BrowserTab) -> List<Text> { tab.texts(css(".whereabouts > *")) }
+
+// The numbers in a transform or a path, in pairs.
+pub fn points_in(tab: BrowserTab, selector: Str, attribute: Str) -> List<Point> {
+  var text = tab.attribute(css(selector), attribute) else panic("{selector} has no {attribute}")
+  for word in ["translate(", ")", "M", "Q", "L", "Z"] { text = text.replace(word, " ") }
+  numbers = text.words().list().map(word => word.to_float() else panic("{word} isn't a number"))
+  List.filled_by(numbers.size / 2, i => geometry.point(numbers[2 * i], numbers[2 * i + 1]))
+}
+
+pub fn town_at(tab: BrowserTab, town: Str) -> Point {
+  points_in(tab, "[aria-label='Travel to {town}']", "transform")[0]
+}

@@ -1,0 +1,21 @@
+.whereabouts { text-align: center; }
+.whereabouts h2 { margin: 0; font-size: 1.4rem; }
+.whereabouts p { margin: 0; color: var(--faded); font-style: italic; }
+
+.roads-out { display: grid; gap: 5px; margin: 0; padding: 0; list-style: none; outline: none; }
+
+button {
+  display: flex;
+  align-items: center;
+  gap: 0.5rem;
+  width: 100%;
+  padding: 0.4rem 0.7rem;
+  border-radius: 3px;
+  background: var(--paper);
+  color: var(--ink);
+  transition: background 0.15s, opacity 0.3s;
+}
+button:hover { background: #fff8e4; }
+button[aria-disabled="true"] { opacity: 0.55; }
+button svg { width: 1.1rem; height: 1.1rem; fill: var(--vermilion); }
+.days { margin-left: auto; font-size: 0.95rem; font-style: italic; }

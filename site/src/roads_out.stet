@@ -1,0 +1,60 @@
+// Where she is, and a button for each road that leads out of it.
+import ./compass { Heading }
+import ./game
+import ./lore { Merchant }
+
+live chart = game.expedition.chart
+
+fn name_of(name: Int) -> Text { game.land.names[@chart.places[name]].text }
+
+fn destination(road: Int) -> Text { name_of(@chart.far_end(road, game.expedition.here)) }
+
+fn outward_heading(road: Int) -> Heading {
+  heading = @chart.roads[road].believed().heading
+  is_forward = @chart.is_one_place(@chart.roads[road].from, game.expedition.here)
+  if is_forward { heading } else { heading.opposite() }
+}
+
+pub view Whereabouts() {
+  <div class="whereabouts">
+    if game.walk is some(walk) and not game.is_redrawing {
+      days = F64(game.land.country.ways[walk.road].leg.days)
+      day = (walk.share * days).ceil().to_int_clamped(1, 99)
+      road = @chart.roads[walk.road]
+      <h2>"Bound for {destination(walk.road)}"</h2>
+      <p>
+        "Day {day} of " if not road.is_traveled() { "a rumored " } "{road.believed().days}"
+      </p>
+    } else {
+      <h2>{name_of(game.expedition.here)}</h2>
+      <p>"The town of the {game.land.names[game.expedition.here].look.words()}"</p>
+    }
+  </div>
+}
+
+pub view RoadsOut() {
+  <ul class="roads-out" aria-label="Roads from here" tabindex="-1">
+    for road in @chart.roads_at(game.expedition.here) {
+      <li><RoadButton road={road}/></li>
+    }
+  </ul>
+}
+
+view RoadButton(road: Int) {
+  live tale = @chart.roads[road]
+  live heading = outward_heading(road)
+
+  <button class="plain" aria-disabled={game.walk is not none} on.click={game.take_road(road)}>
+    <svg viewBox="-10 -10 20 20" role="img" aria-label="{@heading.words}:">
+      <path
+        d="M0-9L5 7 0 3-5 7Z"
+        transform="rotate({@heading.radians().to_degrees().to_fixed(1)})"
+      />
+    </svg>
+    <strong>{destination(road)}</strong>
+    <span class="days">
+      "{@tale.believed().days} days, "
+      if @tale.is_traveled() { "traveled" } else { "says {Merchant.all[@tale.teller].title}" }
+    </span>
+  </button>
+}
