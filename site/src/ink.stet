@@ -11,6 +11,11 @@ pub fn lines(all: [List<Point>]) -> Text { all.map(points => line(points)).join(
 
 pub fn outlines(all: [List<Point>]) -> Text { all.map(points => line(points) + "Z").join("") }
 
+// One path that repeats a small shape, which is written in relative steps, at each of these points.
+pub fn stamps(points: [Point], shape: Str) -> Text {
+  points.map(at => "M{pair(at)}{shape}").join("")
+}
+
 // A road bows a little to one side, and by the same share on the map as on the ground.
 pub data Curve { from: Point, bend: Point, to: Point }
 

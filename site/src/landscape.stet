@@ -1,17 +1,33 @@
 // All that's drawn of the country apart from its towns and roads. It's only points, so that the
 // whole of it can be bent, and one bending can be blended into another.
+import random
 import ./contour
 import ./geometry { Point, point }
+import ./scenery { Scenery }
 import ./terrain { height, width }
 import ./world { World }
 
 pub type Line = List<Point>
 
-pub data Landscape { graticule: List<Line>, coasts: List<Line> }
+pub data Landscape {
+  graticule: List<Line>,
+  coasts: List<Line>,
+  rivers: List<Line>,
+  peaks: List<Point>,
+  trees: List<Point>,
+}
 
 pub fn survey(land: World) -> Landscape {
   shores = contour.trace(width, height, 8.0, at => land.country.terrain.elevation(at))
-  Landscape { graticule: graticule(), coasts: shores.filter(shore => shore.size > 5) }
+  var rng = random.stream(land.seed, 1)
+  Scenery { peaks, trees, rivers } = scenery.scatter(land.country, edit rng)
+  Landscape {
+    graticule: graticule(),
+    coasts: shores.filter(shore => shore.size > 5),
+    rivers,
+    peaks,
+    trees,
+  }
 }
 
 // A straight line that has enough points to bend smoothly.
@@ -28,6 +44,9 @@ pub fn Landscape.moved(self, move: fn(Point) -> Point) -> Landscape {
   Landscape {
     graticule: @graticule.map(line => line.map(move)),
     coasts: @coasts.map(line => line.map(move)),
+    rivers: @rivers.map(line => line.map(move)),
+    peaks: @peaks.map(move),
+    trees: @trees.map(move),
   }
 }
 
@@ -36,6 +55,9 @@ pub fn Landscape.mix(self, other: Landscape, share: F64) -> Landscape {
   Landscape {
     graticule: mix_lines(@graticule, other.graticule, share),
     coasts: mix_lines(@coasts, other.coasts, share),
+    rivers: mix_lines(@rivers, other.rivers, share),
+    peaks: mix_line(@peaks, other.peaks, share),
+    trees: mix_line(@trees, other.trees, share),
   }
 }
 

@@ -6,6 +6,10 @@
 .ripple-1 { stroke-width: 36; }
 .ripple-2 { stroke-width: 20; }
 .ripple-3 { stroke-width: 8; stroke-opacity: 0.25; }
+.rivers { stroke: #5d8f8c; stroke-width: 1.6; stroke-linecap: round; }
+.sheet .trees { fill: #a9b178; stroke: #66703f; stroke-width: 0.7; opacity: 0.7; }
+.sheet .peaks { fill: #e9d5a4; stroke: #8a6a43; stroke-width: 1; }
+.sheet .shade { fill: #8a6a43; fill-opacity: 0.45; }
 .graticule { stroke: #8a4b2a; stroke-opacity: 0.28; stroke-width: 0.7; }
 .scorch { stroke: #8d5b25; stroke-opacity: 0.1; }
 .scorch-1 { stroke-width: 44; stroke-opacity: 0.06; }

@@ -4,6 +4,7 @@ import ./chart { Chart, Road }
 import ./drawing { Drawing }
 import ./geometry { Point }
 import ./ink { Curve }
+import ./landscape { Landscape }
 import ./town_art { TownArt }
 import ./world { World }
 
@@ -19,10 +20,18 @@ pub view Sheet(id: Literal, drawing: Drawing) {
       for ripple in 1..=3 { <path class="ripple ripple-{ripple}" d={@coast}/> }
       <path class="shore" d={@coast}/>
       <path class="land" d={@coast}/>
+      <Scenery landscape={drawing.landscape}/>
       <path class="graticule" d={ink.lines(drawing.landscape.graticule)}/>
       for scorch in 1..=3 { <path class="scorch scorch-{scorch}" d={@edge}/> }
     </g>
   </g>
+}
+
+view Scenery(landscape: Landscape) {
+  <path class="rivers" d={ink.lines(landscape.rivers)}/>
+  <path class="trees" d={ink.stamps(landscape.trees, "m0 4v-3a2.6 3 0 1 1 .1 0")}/>
+  <path class="peaks" d={ink.stamps(landscape.peaks, "m-10 5q6-5 10-14q4 9 10 14")}/>
+  <path class="shade" d={ink.stamps(landscape.peaks, "m0-9q4 9 10 14h-7l-3-5 1-3z")}/>
 }
 
 // If the tales put a town out at sea, the scribe invents an island for it. Inland, this is hidden.

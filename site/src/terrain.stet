@@ -1,7 +1,7 @@
 // The shape of the real land.
 import extra/perlin
 import ./compass { Heading }
-import ./geometry { Point }
+import ./geometry { Point, point }
 
 pub const width = 1000.0
 pub const height = 720.0
@@ -27,6 +27,14 @@ pub fn Terrain.elevation(self, at: Point) -> F64 {
 
 pub fn Terrain.is_land(self, at: Point) -> Bool { @elevation(at) > 0.0 }
 
+pub fn Terrain.downhill(self, at: Point) -> Point {
+  (east, south) = (point(9.0, 0.0), point(0.0, 9.0))
+  point(
+    @elevation(at - east) - @elevation(at + east),
+    @elevation(at - south) - @elevation(at + south),
+  ).normalize_or_zero()
+}
+
 // The elevations at a spot and in a ring round it.
 pub fn Terrain.around(self, at: Point, radius: F64) -> List<F64> {
   ring = [Heading.n, :ne, :e, :se, :s, :sw, :w, :nw].map(way => geometry.toward(way.radians()))
@@ -41,6 +49,6 @@ test "the edges of the world are sea" (seed: u64, step: u8) {
   terrain = Terrain { seed }
   (x, y) = (F64(step) / 255.0 * width, F64(step) / 255.0 * height)
   for (edge_x, edge_y) in [(x, 0.0), (x, height), (0.0, y), (width, y)] {
-    expect not terrain.is_land(geometry.point(edge_x, edge_y))
+    expect not terrain.is_land(point(edge_x, edge_y))
   }
 }
