@@ -1,5 +1,6 @@
 import ./game
 import ./live_map { LiveMap }
+import ./porthole { Porthole }
 import ./roads_out { RoadsOut, Whereabouts }
 
 view Page() {
@@ -14,6 +15,7 @@ view Page() {
     <main class="table">
       <div class="parchment"><LiveMap/></div>
       <aside>
+        <Porthole/>
         <Whereabouts/>
         <RoadsOut/>
       </aside>

@@ -11,6 +11,21 @@ pub fn lines(all: [List<Point>]) -> Text { all.map(points => line(points)).join(
 
 pub fn outlines(all: [List<Point>]) -> Text { all.map(points => line(points) + "Z").join("") }
 
+// Outlines whose corners are cut, for a close view.
+pub fn rounded_outlines(all: [List<Point>]) -> Text {
+  var path = ""
+  for points in all {
+    path.add("M{pair(points[points.size - 1].mix(points[0], 0.5))}")
+    for i, at in points {
+      path.add("Q{pair(at)} {pair(at.mix(points[(i + 1) % points.size], 0.5))}")
+    }
+
+    path.add("Z")
+  }
+
+  path
+}
+
 // One path that repeats a small shape, which is written in relative steps, at each of these points.
 pub fn stamps(points: [Point], shape: Str) -> Text {
   points.map(at => "M{pair(at)}{shape}").join("")

@@ -9,3 +9,10 @@
 
 /* In a town, the pin rises clear of the roofs. */
 .resting .pin { translate: 0 -25px; }
+
+.map :global(.town:focus) { outline: none; }
+.map :global(.town:hover .reach), .map :global(.town:focus-visible .reach) {
+  fill: #fff8e088;
+  stroke: var(--ink);
+  stroke-dasharray: 3 3;
+}

@@ -14,7 +14,8 @@ const liar_count = 2
 
 pub data Name { text: Text, town: Int, look: Look }
 
-// `roads` are the tales, one for each of the country's ways and in the same order.
+// `names` begins with the first name of each town, in the towns' order. `roads` are the tales, one
+// for each of the country's ways and in the same order.
 pub data World { seed: Seed, country: Country, names: List<Name>, roads: List<Road>, home: Int }
 
 // Some tales make a map that's too tangled to read. Then the merchants are asked again, and if that
