@@ -31,11 +31,13 @@ test "an exaggerated road ends early, and from then on shows its true length" {
   expect tallies(tab) == ["16", "1 of 7", "0 of 3"]
 }
 
-test "traveled roads are drawn in proportion, and her pin is on her town" {
+test "traveled roads are drawn to the scale on the map, and her pin is on her town" {
   tab = open_game()
   visit(tab, ["Yarrow", "Ilmen"])
   (velm, yarrow, ilmen) = (town_at(tab, "Velm"), town_at(tab, "Yarrow"), town_at(tab, "Ilmen"))
   expect (distance(velm, yarrow) / distance(yarrow, ilmen)).is_near(8.0 / 4.0, 0.01)
+  day = tab.attribute(css(".scale-bar rect:first-child"), "width")?.to_float() else 0.0
+  expect (distance(velm, yarrow) / day).is_near(8.0, 0.05)
   expect points_in(tab, ".token", "transform") == [ilmen]
 }
 
@@ -87,4 +89,14 @@ test "a second click on a road doesn't take it twice" {
   wait(1s)
   visit(tab, ["Jorvale"])
   expect whereabouts(tab)[0] == "Jorvale" and tallies(tab)[0] == "6"
+}
+
+test "a monster retreats when a tall tale is caught, and not before" {
+  tab = open_game()
+  visit(tab, ["Jorvale", "Yarrow"])
+  expect tab.count(css(".monster")) == 7
+  visit(tab, ["Velm"])
+  expect tab.count(css(".monster")) == 6
+  visit(tab, ["Yarrow"])
+  expect tab.count(css(".monster")) == 6
 }

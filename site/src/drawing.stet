@@ -4,6 +4,7 @@ import ./chart { Chart }
 import ./geometry { Point, bounds, point }
 import ./landscape { Landscape, Line }
 import ./layout
+import ./margins { Margins, Monster }
 import ./warp { Pin }
 import ./world { World }
 
@@ -14,9 +15,13 @@ const sea_margin = 50.0
 // How far the edge of the sheet may be pulled in from the edge of the picture.
 const most_pucker = 36.0
 
-// `towns` has a spot for each name, `edge` is the outline of the sheet, and `day_length` is the
-// scale.
-pub data Drawing { towns: List<Point>, landscape: Landscape, edge: Line, day_length: F64 }
+pub data Drawing {
+  towns: List<Point>,  // There's a spot for each name.
+  landscape: Landscape,
+  margins: Margins,
+  edge: Line,  // This is the outline of the sheet.
+  day_length: F64,
+}
 
 // The towns go where the chart puts them, and the real landscape is stretched to fit round them.
 pub fn draw(land: World, real: Landscape, chart: Chart) -> Drawing {
@@ -31,12 +36,14 @@ pub fn draw(land: World, real: Landscape, chart: Chart) -> Drawing {
   pins = pin_roads(land, spots)
   bent = real.moved(at => warp.bend(pins, at))
   (offset, scale) = frame(bent.coasts.flat_map(coast => coast) + spots)
-  Drawing {
-    towns: spots.map(at => at * scale + offset),
-    landscape: bent.moved(at => at * scale + offset),
-    edge: pucker(pins),
-    day_length: scale,
-  }
+  towns = spots.map(at => at * scale + offset)
+  framed = bent.moved(at => at * scale + offset)
+  monsters = margins.monsters_at_home(land, real.coasts).map(monster => {
+    Monster { ..monster, at: warp.bend(pins, monster.at) * scale + offset }
+  })
+
+  extras = margins.arrange(point(width, height), framed.coasts, towns, chart, monsters)
+  Drawing { towns, landscape: framed, margins: extras, edge: pucker(pins), day_length: scale }
 }
 
 // The pins go along the roads and not in the towns, since a doubled town is in two places at once.
@@ -73,6 +80,7 @@ fn pucker(pins: [Pin]) -> Line {
 pub fn Drawing.mix(self, other: Drawing, share: F64) -> Drawing {
   Drawing {
     towns: landscape.mix_line(@towns, other.towns, share),
+    margins: @margins.mix(other.margins, share),
     edge: landscape.mix_line(@edge, other.edge, share),
     landscape: @landscape.mix(other.landscape, share),
     day_length: @day_length + (other.day_length - @day_length) * share,

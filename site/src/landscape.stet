@@ -19,15 +19,10 @@ pub data Landscape {
 
 pub fn survey(land: World) -> Landscape {
   shores = contour.trace(width, height, 8.0, at => land.country.terrain.elevation(at))
+  coasts = shores.filter(shore => shore.size > 5)
   var rng = random.stream(land.seed, 1)
   Scenery { peaks, trees, rivers } = scenery.scatter(land.country, edit rng)
-  Landscape {
-    graticule: graticule(),
-    coasts: shores.filter(shore => shore.size > 5),
-    rivers,
-    peaks,
-    trees,
-  }
+  Landscape { graticule: graticule(), coasts, rivers, peaks, trees }
 }
 
 // A straight line that has enough points to bend smoothly.

@@ -5,6 +5,7 @@ import ./drawing { Drawing }
 import ./geometry { Point }
 import ./ink { Curve }
 import ./landscape { Landscape }
+import ./sea_art { CompassRose, MonsterArt, ScaleBar }
 import ./town_art { TownArt }
 import ./world { World }
 
@@ -18,6 +19,7 @@ pub view Sheet(id: Literal, drawing: Drawing) {
     <path class="paper" d={@edge}/>
     <g clip-path="url(#{id})">
       for ripple in 1..=3 { <path class="ripple ripple-{ripple}" d={@coast}/> }
+      <Marginalia drawing={drawing}/>
       <path class="shore" d={@coast}/>
       <path class="land" d={@coast}/>
       <Scenery landscape={drawing.landscape}/>
@@ -25,6 +27,28 @@ pub view Sheet(id: Literal, drawing: Drawing) {
       for scorch in 1..=3 { <path class="scorch scorch-{scorch}" d={@edge}/> }
     </g>
   </g>
+}
+
+view Marginalia(drawing: Drawing) {
+  <g transform={ink.translate(drawing.margins.rose)}><CompassRose/></g>
+  <g transform={ink.translate(drawing.margins.scale_bar)}>
+    <ScaleBar day_length={drawing.day_length}/>
+  </g>
+  for kind, monster in drawing.margins.monsters key kind {
+    if monster.presence == 0.0 { continue }
+
+    // It faces the land until it turns to flee.
+    faces_east = (monster.at.x < drawing.towns.sum(town => town.x) / F64(drawing.towns.size))
+      == (monster.presence == 1.0)
+    size = 0.45 + 0.5 * monster.presence
+    <g
+      class="monster"
+      opacity={min(monster.presence * 2.0, 1.0)}
+      transform="{ink.translate(monster.at)} scale({if faces_east { -size } else { size }} {size})"
+    >
+      <MonsterArt kind={kind}/>
+    </g>
+  }
 }
 
 view Scenery(landscape: Landscape) {
