@@ -18,6 +18,6 @@ hgroup p { margin: 0; color: var(--faded); font-style: italic; }
 .tallies dt { color: var(--faded); font-size: 0.85rem; }
 .tallies dd { margin: 0; font-size: 1.3rem; line-height: 1.2; color: var(--gold); }
 
-.table { display: grid; grid-template: minmax(0, 1fr) / minmax(0, 1fr) 20.5rem; gap: 0.6rem 1.25rem; }
+.table { display: grid; grid-template: minmax(0, 1fr) auto / minmax(0, 1fr) 20.5rem; gap: 0.6rem 1.25rem; }
 .parchment { min-height: 0; }
-aside { display: flex; flex-direction: column; gap: 0.6rem; min-height: 0; }
+aside { grid-row: span 2; display: flex; flex-direction: column; gap: 0.6rem; min-height: 0; }

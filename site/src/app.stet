@@ -1,5 +1,7 @@
 import ./game
+import ./journal_page { JournalPage }
 import ./live_map { LiveMap }
+import ./merchants { Merchants }
 import ./porthole { Porthole }
 import ./roads_out { RoadsOut, Whereabouts }
 
@@ -18,7 +20,9 @@ view Page() {
         <Porthole/>
         <Whereabouts/>
         <RoadsOut/>
+        <JournalPage/>
       </aside>
+      <Merchants/>
     </main>
   </div>
 }

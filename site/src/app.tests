@@ -100,3 +100,13 @@ test "a monster retreats when a tall tale is caught, and not before" {
   visit(tab, ["Yarrow"])
   expect tab.count(css(".monster")) == 6
 }
+
+test "the journal has the latest journey on top" {
+  tab = open_game()
+  expect tab.count(css(".journal li")) == 0
+  visit(tab, ["Jorvale", "Galata"])
+  expect tab.texts(css(".journal li")) == [
+    "Day 15. Jorvale to Galata in 9 days, just as Bram the wool factor said.",
+    "Day 6. Velm to Jorvale in 6 days, just as Ilse the amber trader said.",
+  ]
+}

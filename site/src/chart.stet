@@ -65,6 +65,25 @@ pub fn Chart.far_end(self, road: Int, name: Int) -> Int {
   if @is_one_place(@roads[road].from, name) { @roads[road].to } else { @roads[road].from }
 }
 
+pub type Standing = untried | truthful | exaggerates
+
+// What her journeys have shown of a merchant.
+pub fn Chart.standing(self, teller: Int) -> Standing {
+  // Nobody is accused unless she has traveled one of his roads, and found it other than he said.
+  claim (result == :exaggerates)
+    == (any road in @roads { road.teller == teller and road.believed() != road.rumor })
+
+  if @roads.any(road => road.teller == teller and road.believed() != road.rumor) {
+    return :exaggerates
+  }
+
+  if @roads.any(road => road.teller == teller and road.is_traveled()) {
+    :truthful
+  } else {
+    :untried
+  }
+}
+
 // Writes down what a road was found to be.
 pub fn Chart.record(edit self, road: Int, leg: Leg) {
   require 0 <= road < @roads.size

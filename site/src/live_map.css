@@ -16,3 +16,5 @@
   stroke: var(--ink);
   stroke-dasharray: 3 3;
 }
+
+.map :global(.picked .glow) { stroke: #4b7fc480; }

@@ -3,6 +3,7 @@ import ./drawing
 import ./game
 import ./geometry { Point }
 import ./ink
+import ./merchants
 import ./parchment { InkedRoad, InkedTown, Sheet, curve_of }
 
 live chart = game.expedition.chart
@@ -33,7 +34,12 @@ pub view LiveMap() {
     <Sheet id="sheet" drawing={game.shown}/>
     <g>
       for i, road in @chart.roads key i {
-        <InkedRoad road={road} curve={curve_of(i, @chart, game.shown)}/>
+        <InkedRoad
+          chart={@chart}
+          index={i}
+          drawing={game.shown}
+          class.picked={merchants.in_question == road.teller}
+        />
       }
     </g>
     <circle class="halo" r="23" cy="-5" transform={ink.translate(@token)}/>

@@ -18,9 +18,13 @@
 
 text { text-anchor: middle; fill: var(--ink); }
 
-.track { fill: none; stroke: #7a5c3c; stroke-width: 1.7; stroke-linecap: round; stroke-dasharray: 1 5; }
+.track { fill: none; stroke: #64482b; stroke-width: 2; stroke-linecap: round; stroke-dasharray: 1 5; }
 .days circle { fill: #f7ecce; stroke: #7a5c3c; stroke-width: 0.8; }
 .days text { font-size: 13px; font-style: italic; }
+.glow { fill: none; stroke: transparent; stroke-width: 13; stroke-linecap: round; transition: stroke 0.2s; }
+.suspect .track { stroke: var(--vermilion); stroke-width: 2.2; stroke-dasharray: 5 5; }
+.suspect .days circle { stroke: var(--vermilion); stroke-width: 1.6; }
+.suspect .days text { fill: var(--vermilion); font-weight: bold; }
 .traveled .track { stroke: var(--ink); stroke-width: 2.2; stroke-dasharray: none; }
 .traveled .days circle { fill: var(--ink); stroke: none; }
 .traveled .days text { fill: #f7ecce; font-style: normal; font-weight: bold; }

@@ -1,6 +1,6 @@
 // The scribe's map. These views go inside an <svg> that's the size of a drawing.
 import math { pi }
-import ./chart { Chart, Road }
+import ./chart { Chart }
 import ./drawing { Drawing }
 import ./geometry { Point }
 import ./ink { Curve }
@@ -71,12 +71,18 @@ pub fn curve_of(road: Int, chart: Chart, drawing: Drawing) -> Curve {
   ink.road_curve(road, drawing.towns[chart.roads[road].from], drawing.towns[chart.roads[road].to])
 }
 
-pub view InkedRoad(road: Road, curve: Curve, ...g) {
-  <g class="road" class.traveled={road.is_traveled()} ...>
-    <path class="track" d={curve.path()}/>
-    <g class="days" transform={ink.translate(curve.at(0.5))}>
+// A road is suspect if its teller has been caught out on another.
+pub view InkedRoad(chart: Chart, index: Int, drawing: Drawing, ...g) {
+  live road = chart.roads[index]
+  live curve = curve_of(index, chart, drawing)
+  live is_suspect = not @road.is_traveled() and chart.standing(@road.teller) == :exaggerates
+
+  <g class="road" class.traveled={@road.is_traveled()} class.suspect={@is_suspect} ...>
+    <path class="glow" d={@curve.path()}/>
+    <path class="track" d={@curve.path()}/>
+    <g class="days" transform={ink.translate(@curve.at(0.5))}>
       <circle r="9.5"/>
-      <text y="4.5">"{road.believed().days}"</text>
+      <text y="4.5">"{@road.believed().days}"</text>
     </g>
   </g>
 }

@@ -1,0 +1,54 @@
+.merchants {
+  display: grid;
+  grid-template-columns: repeat(6, minmax(0, 1fr));
+  gap: 0.3rem;
+  margin: 0;
+  padding: 0;
+  list-style: none;
+}
+
+button {
+  --wax: #7d6848;
+  display: grid;
+  grid-template-columns: auto 1fr;
+  align-content: center;
+  align-items: center;
+  gap: 0 0.45rem;
+  width: 100%;
+  height: 100%;
+  padding: 0.35rem 0.4rem;
+  border: 1px solid transparent;
+  border-radius: 4px;
+  color: var(--paper);
+  font-size: 0.95rem;
+  line-height: 1.2;
+  text-align: left;
+}
+button:hover, button[aria-pressed="true"] { background: #ffffff12; }
+button[aria-pressed="true"] { border-color: var(--gold); }
+em, small { color: var(--faded); font-size: 0.8rem; }
+
+.is-truthful { --wax: #4a7440; }
+.is-truthful em { color: #a9cf93; }
+.is-exaggerates { --wax: var(--vermilion); }
+.is-exaggerates em { color: #ff9d82; }
+
+.seal {
+  grid-row: span 2;
+  display: grid;
+  place-items: center;
+  width: 2rem;
+  height: 2rem;
+  border-radius: 48% 52% 46% 54% / 53% 47% 54% 46%;
+  background: var(--wax);
+  box-shadow: inset 0 0 0 3px var(--wax), inset 0 0 0 4px #0005, 0 1px 3px #000a;
+  font-weight: bold;
+  transition: background 0.6s, box-shadow 0.6s;
+}
+
+@media (max-width: 78rem) {
+  .merchants { grid-template-columns: repeat(3, minmax(0, 1fr)); }
+}
+@media (max-width: 34rem) {
+  .merchants { grid-template-columns: repeat(2, minmax(0, 1fr)); }
+}

@@ -1,0 +1,40 @@
+// The merchants whose tales the map was drawn from, and what she has learned of each.
+import ./chart { Standing }
+import ./game
+import ./lore { Merchant }
+
+// The map picks out the roads of the merchant who's under the pointer, or else who was pressed.
+var pressed: Int? = none
+var hovered: Int? = none
+pub live in_question: Int? = if @hovered is none { @pressed } else { @hovered }
+
+table verdict(standing: Standing) -> Str {
+  :untried     => "untried"
+  :truthful    => "truthful"
+  :exaggerates => "exaggerates!"
+}
+
+pub view Merchants() {
+  <ul class="merchants" aria-label="The merchants">
+    for teller, merchant in Merchant.all key teller {
+      standing = game.expedition.chart.standing(teller)
+      tales = game.expedition.chart.roads.filter(road => road.teller == teller)
+      <li>
+        <button
+          class="plain is-{standing.name}"
+          aria-label="Show the roads of {merchant.title}, {verdict(standing)}"
+          aria-pressed={@pressed == teller}
+          on.click={@pressed = if @pressed == teller { none } else { teller }}
+          on.pointerenter={if not event.touch { @hovered = teller }}
+          on.pointerleave={@hovered = none}
+        >
+          <span class="seal">{merchant.title.first_bytes(1)}</span>
+          <span class="who">
+            <strong>{merchant.title}</strong> " " <em>{verdict(standing)}</em>
+          </span>
+          <small>"{tales.count(road => road.is_traveled())} of {tales.size} roads traveled"</small>
+        </button>
+      </li>
+    }
+  </ul>
+}

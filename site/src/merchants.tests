@@ -1,0 +1,31 @@
+import test_tabs { css }
+import ./page_helpers { open_game, visit }
+
+with test_tabs
+
+test "one journey shows what a merchant is worth, and marks his other roads" {
+  tab = open_game()
+  expect tab.count(css(".road.suspect")) == 0
+  visit(tab, ["Jorvale", "Yarrow", "Ilmen", "Yarrow", "Velm"])
+  expect tab.texts(css(".merchants .who")) == [
+    "Oda exaggerates!", "Bram truthful", "Yusra untried", "Piet untried", "Ilse truthful",
+    "Cosimo untried",
+  ]
+  expect tab.texts(css(".merchants small")).map(text => text.replace(" roads traveled", ""))
+    == ["1 of 4", "2 of 4", "0 of 4", "0 of 4", "1 of 4", "0 of 3"]
+  expect tab.texts(css(".road.suspect .days")) == ["11", "14", "11"]
+}
+
+test "a merchant's roads are picked out under the pointer, and stay so after a press" {
+  tab = open_game()
+  tab.hover("Show the roads of Cosimo, untried")
+  expect tab.texts(css(".road.picked .days")) == ["11", "10", "10"]
+  tab.hover(css("h1"))
+  expect tab.count(css(".road.picked")) == 0
+
+  for expected in [4, 0] {
+    tab.click("Show the roads of Bram, untried")
+    tab.hover(css("h1"))
+    expect tab.count(css(".road.picked")) == expected
+  }
+}
