@@ -34,12 +34,31 @@ pub live shown = if @earlier is some(earlier) {
   @latest
 }
 
-pub action take_road(road: Int) {
+pub live is_walking = @walk is not none and not @is_redrawing
+
+// She never turns back in the middle of a road, so any new plan starts from here.
+pub live next_stop = if @walk is some(walk) and @is_walking {
+  @expedition.chart.far_end(walk.road, @expedition.here)
+} else {
+  @expedition.here
+}
+
+// The roads that she'll take from her next stop.
+pub var plan: List<Int> = []
+
+pub fn follow(take roads: List<Int>) {
+  @plan = roads
+  travel()
+}
+
+action travel() {
   skip if running
 
-  if not @expedition.can_take(road) { return }
-  await walk_along(road)
-  await arrive(road)
+  while @plan.first() is some(road) and @expedition.can_take(road) {
+    await walk_along(@plan.remove(0))
+    await arrive()
+  }
+
   @walk = none
 }
 
@@ -55,8 +74,9 @@ fn walk_along(road: Int) {
 }
 
 // She stays at her spot on the parchment while it bends, so the town seems to come to meet her.
-fn arrive(road: Int) {
+fn arrive() {
   ended = copy @walk else return
+  road = ended.road
   before = copy @latest
   is_news = not @expedition.chart.roads[road].is_traveled()
   _ = @expedition.travel(road)

@@ -1,5 +1,5 @@
 .map { display: block; width: 100%; height: 100%; user-select: none; }
-.map :global(.town) { cursor: pointer; }
+.map :global(.town), .map :global(.road) { cursor: pointer; }
 
 .halo { fill: #fff8e0; fill-opacity: 0.55; stroke: var(--vermilion); stroke-width: 1.5; }
 .token, .halo { pointer-events: none; }
@@ -18,3 +18,4 @@
 }
 
 .map :global(.picked .glow) { stroke: #4b7fc480; }
+.map :global(.traced .glow) { stroke: #eeb226aa; }

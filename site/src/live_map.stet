@@ -5,6 +5,7 @@ import ./geometry { Point }
 import ./ink
 import ./merchants
 import ./parchment { InkedRoad, InkedTown, Sheet, curve_of }
+import ./route
 
 live chart = game.expedition.chart
 
@@ -21,42 +22,72 @@ fn is_inked(name: Int) -> Bool {
   @chart.places[name] == name or (game.is_redrawing and game.expedition.journeys.last()?.to == name)
 }
 
-fn go_to(name: Int) {
-  here = game.expedition.here
-  road = @chart.roads_at(here)
-      .first_where(road => @chart.is_one_place(@chart.far_end(road, here), name))
-    else return
-  game.take_road(road)
+type Goal = town(Int) | road(Int)
+
+fn roads_to(goal: Goal) -> List<Int> {
+  match goal {
+    :town(name) => route.to_town(@chart, game.next_stop, name)
+    :road(road) => route.along_road(@chart, game.next_stop, road)
+  }
+}
+
+// The map traces her plan, or else the way to whatever is under the pointer.
+var hovered: Goal? = none
+
+live traced = if @hovered is some(goal) and game.plan.is_empty() {
+  roads_to(goal)
+} else {
+  game.plan
+}
+
+fn go(goal: Goal) {
+  @hovered = none
+
+  // A second click on the road that she's on doesn't send her back along it.
+  is_under_way = game.is_walking and game.walk is some(walk) and goal == :road(walk.road)
+  game.follow(if is_under_way { [] } else { roads_to(goal) })
+}
+
+view Road(index: Int) {
+  <InkedRoad
+    chart={@chart}
+    index={index}
+    drawing={game.shown}
+    class.picked={merchants.in_question == @chart.roads[index].teller}
+    class.traced={@traced.has(index)}
+    role="presentation"
+    on.click={go(:road(index))}
+    on.pointerenter={@hovered = :road(index)}
+    on.pointerleave={@hovered = none}
+  />
+}
+
+view Town(name: Int) {
+  <InkedTown
+    land={game.land}
+    chart={@chart}
+    name={name}
+    at={game.shown.towns[name]}
+    role="button"
+    tabindex="0"
+    aria-label="Travel to {game.land.names[name].text}"
+    on.click={go(:town(name))}
+    on.keydown.enter={go(:town(name))}
+    on.keydown.space.prevent={go(:town(name))}
+    on.pointerenter={@hovered = :town(name)}
+    on.pointerleave={@hovered = none}
+  />
 }
 
 pub view LiveMap() {
   <svg class="map" viewBox="0 0 {drawing.width} {drawing.height}" role="group" aria-label="The map">
     <Sheet id="sheet" drawing={game.shown}/>
     <g>
-      for i, road in @chart.roads key i {
-        <InkedRoad
-          chart={@chart}
-          index={i}
-          drawing={game.shown}
-          class.picked={merchants.in_question == road.teller}
-        />
-      }
+      for index in 0..@chart.roads.size { <Road index={index}/> }
     </g>
     <circle class="halo" r="23" cy="-5" transform={ink.translate(@token)}/>
-    for name, at in game.shown.towns key name {
-      if not is_inked(name) { continue }
-      <InkedTown
-        land={game.land}
-        chart={@chart}
-        name={name}
-        at={at}
-        role="button"
-        tabindex="0"
-        aria-label="Travel to {game.land.names[name].text}"
-        on.click={go_to(name)}
-        on.keydown.enter={go_to(name)}
-        on.keydown.space.prevent={go_to(name)}
-      />
+    for name in 0..@chart.places.size {
+      if is_inked(name) { <Town name={name}/> }
     }
     <g class="token" class.resting={game.walk is none} transform={ink.translate(@token)}>
       <g class="pin">

@@ -5,8 +5,8 @@ import ./sea { Sea }
 import ./terrain
 import ./world { World }
 
-// `presence` falls from 1 to 0 as it swims away.
-pub data Monster { road: Int, at: Point, presence: F64 }
+// `presence` falls from 1 to 0 as it goes under.
+pub data Monster { road: Int, at: Point, presence: F64 = 1.0, has_fled: Bool = false }
 
 pub data Margins { rose: Point, scale_bar: Point, monsters: List<Monster> }
 
@@ -20,7 +20,7 @@ pub fn monsters_at_home(land: World, coasts: [List<Point>]) -> List<Monster> {
   for i, road in land.roads {
     if road.rumor == land.country.ways[i].leg { continue }
     at = water.moor_near(land.site(road.from).mix(land.site(road.to), 0.5))
-    monsters.push(Monster { road: i, at, presence: 1.0 })
+    monsters.push(Monster { road: i, at })
   }
 
   monsters
@@ -51,6 +51,7 @@ pub fn arrange(
           ..monster,
           at: at + (at - size / 2.0).normalize_or_zero() * flight,
           presence: 0.0,
+          has_fled: true,
         }
       } else {
         Monster { ..monster, at }
@@ -62,18 +63,27 @@ pub fn arrange(
 }
 
 pub fn Margins.mix(self, other: Margins, share: F64) -> Margins {
-  monsters = List.filled_by(@monsters.size, i => {
-    (a, b) = (@monsters[i], other.monsters[i])
-    Monster {
-      road: a.road,
-      at: a.at.mix(b.at, share),
-      presence: a.presence + (b.presence - a.presence) * share,
-    }
-  })
-
   Margins {
     rose: @rose.mix(other.rose, share),
     scale_bar: @scale_bar.mix(other.scale_bar, share),
-    monsters,
+    monsters: List.filled_by(@monsters.size, i => @monsters[i].mix(other.monsters[i], share)),
+  }
+}
+
+fn Monster.mix(self, other: Monster, share: F64) -> Monster {
+  if @has_fled { return other }
+  if other.has_fled {
+    return Monster { ..other, at: @at.mix(other.at, share), presence: 1.0 - share }
+  }
+
+  if geometry.distance(@at, other.at) < 80.0 {
+    return Monster { ..other, at: @at.mix(other.at, share) }
+  }
+
+  // There may be land in the way of a longer move, so it dives and comes up again.
+  Monster {
+    ..other,
+    at: if share < 0.5 { @at } else { other.at },
+    presence: (1.0 - 2.0 * share).abs(),
   }
 }

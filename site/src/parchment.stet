@@ -39,7 +39,7 @@ view Marginalia(drawing: Drawing) {
 
     // It faces the land until it turns to flee.
     faces_east = (monster.at.x < drawing.towns.sum(town => town.x) / F64(drawing.towns.size))
-      == (monster.presence == 1.0)
+      != monster.has_fled
     size = 0.45 + 0.5 * monster.presence
     <g
       class="monster"

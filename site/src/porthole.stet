@@ -21,7 +21,6 @@ live position: Point = if game.walk is some(walk) {
 }
 
 live is_afloat = not game.land.country.terrain.is_land(@position)
-live is_walking = game.walk is not none and not game.is_redrawing
 
 live faces_west = if game.walk is some(walk) {
   curve = real_curve(walk.road)
@@ -38,7 +37,7 @@ pub view Porthole() {
       aria-label="The real country round her"
     >
       <g class="ground" transform={ink.translate(-@position)}><Ground/></g>
-      <g class="traveler" class.walking={@is_walking} class.west={@faces_west}>
+      <g class="traveler" class.walking={game.is_walking} class.west={@faces_west}>
         if @is_afloat { <Boat/> } else { <Walker/> }
       </g>
     </svg>

@@ -1,10 +1,11 @@
-.whereabouts { text-align: center; }
+.whereabouts { position: relative; text-align: center; }
+.stop { position: absolute; bottom: calc(100% + 0.6rem); left: 50%; translate: -50%; background: var(--desk); color: var(--paper); white-space: nowrap; }
 .whereabouts h2 { margin: 0; font-size: 1.4rem; }
 .whereabouts p { margin: 0; color: var(--faded); font-style: italic; }
 
 .roads-out { display: grid; gap: 5px; margin: 0; padding: 0; list-style: none; outline: none; }
 
-button {
+li button {
   display: flex;
   align-items: center;
   gap: 0.5rem;
@@ -15,7 +16,7 @@ button {
   color: var(--ink);
   transition: background 0.15s, opacity 0.3s;
 }
-button:hover { background: #fff8e4; }
-button[aria-disabled="true"] { opacity: 0.55; }
-button svg { width: 1.1rem; height: 1.1rem; fill: var(--vermilion); }
+li button:hover { background: #fff8e4; }
+li button[aria-disabled="true"] { opacity: 0.55; }
+li button svg { width: 1.1rem; height: 1.1rem; fill: var(--vermilion); }
 .days { margin-left: auto; font-size: 0.95rem; font-style: italic; }

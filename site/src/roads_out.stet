@@ -17,7 +17,7 @@ fn outward_heading(road: Int) -> Heading {
 
 pub view Whereabouts() {
   <div class="whereabouts">
-    if game.walk is some(walk) and not game.is_redrawing {
+    if game.walk is some(walk) and game.is_walking {
       days = F64(game.land.country.ways[walk.road].leg.days)
       day = (walk.share * days).ceil().to_int_clamped(1, 99)
       road = @chart.roads[walk.road]
@@ -28,6 +28,11 @@ pub view Whereabouts() {
     } else {
       <h2>{name_of(game.expedition.here)}</h2>
       <p>"The town of the {game.land.names[game.expedition.here].look.words()}"</p>
+    }
+    if not game.plan.is_empty() {
+      <button class="small stop" on.click={game.follow([])}>
+        "Stop at {name_of(game.next_stop)}"
+      </button>
     }
   </div>
 }
@@ -44,7 +49,11 @@ view RoadButton(road: Int) {
   live tale = @chart.roads[road]
   live heading = outward_heading(road)
 
-  <button class="plain" aria-disabled={game.walk is not none} on.click={game.take_road(road)}>
+  <button
+    class="plain"
+    aria-disabled={game.is_walking}
+    on.click={if not game.is_walking { game.follow([road]) }}
+  >
     <svg viewBox="-10 -10 20 20" role="img" aria-label="{@heading.words}:">
       <path
         d="M0-9L5 7 0 3-5 7Z"

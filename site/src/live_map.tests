@@ -1,0 +1,70 @@
+import test_tabs { css, wait }
+import ./page_helpers { open_game, tallies, whereabouts }
+
+with test_tabs
+
+test "the way to a far town is traced under the pointer, and followed on a click" {
+  tab = open_game()
+  tab.hover("Travel to Ilmen")
+  expect tab.texts(css(".traced .days")) == ["6", "9", "4"]
+  tab.click("Travel to Ilmen")
+  wait(20s)
+  expect whereabouts(tab)[0] == "Ilmen"
+    and tallies(tab)[0] == "19"
+    and tab.count(css(".traced")) == 0
+}
+
+test "she can stop short, but finishes the road that she's on" {
+  tab = open_game()
+  tab.click("Travel to Ilmen")
+  wait(1s)
+  tab.click("Stop at Jorvale")
+  wait(20s)
+  expect whereabouts(tab) == ["Jorvale", "The town of the blue watchtower"]
+    and tallies(tab)[0] == "6"
+}
+
+test "a change of mind, on the road or while the map bends, starts from her next town" {
+  tab = open_game()
+  tab.click("Travel to Ilmen")
+  wait(each(1s, 3.5s))
+  tab.click("Travel to Galata")
+  wait(20s)
+  expect whereabouts(tab)[0] == "Galata" and tallies(tab)[0] == "15"
+}
+
+test "a click on a far road takes her along it" {
+  tab = open_game()
+  tab.click(css(".road:nth-of-type(16) .days"))
+  wait(20s)
+  expect whereabouts(tab)[0] == "Ansk" and tallies(tab) == ["19", "1 of 7", "0 of 3"]
+}
+
+test "clicking her own town, or the road that she's on, takes no extra days" {
+  tab = open_game()
+  tab.click("Travel to Velm")
+  for _ in 0..2 {
+    tab.click(css(".road .days", text: "16"))
+    wait(1s)
+  }
+
+  wait(20s)
+  expect whereabouts(tab)[0] == "Yarrow" and tallies(tab)[0] == "8"
+}
+
+test "the list of roads takes no presses while she's on the way" {
+  tab = open_game()
+  tab.press_in("south-southwest: Jorvale 6 days, says Ilse", "enter")
+  wait(1s)
+  expect tab.is_disabled("south-southwest: Jorvale 6 days, says Ilse")
+  tab.press("enter")
+  wait(20s)
+  expect whereabouts(tab)[0] == "Jorvale" and tallies(tab)[0] == "6"
+}
+
+test "a town can be chosen from the keyboard" {
+  tab = open_game()
+  tab.press_in("Travel to Farrow", each("enter", "space"))
+  wait(8s)
+  expect whereabouts(tab)[0] == "Farrow"
+}
