@@ -14,6 +14,14 @@
   --faded: #c2ad88;
   --gold: #ecc463;
   --vermilion: #b5361c;
+  --background: #241a13;
+  --foreground: #f3e7c8;
+  --card: #2f2218;
+  --popover: #2f2218;
+  --secondary: #4a3623;
+  --muted: #3b2a1d;
+  --muted-foreground: #c2ad88;
+  --border: #4a3826;
 }
 
 body { background: var(--desk); color: var(--paper); }

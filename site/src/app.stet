@@ -1,3 +1,4 @@
+import ./ending { Ending }
 import ./game
 import ./journal_page { JournalPage }
 import ./live_map { LiveMap }
@@ -6,25 +7,34 @@ import ./porthole { Porthole }
 import ./roads_out { RoadsOut, Whereabouts }
 
 view Page() {
-  <div class="desk">
+  <div class="desk" class.playing={not game.is_comparing}>
     <header>
       <hgroup>
         <h1>"The Hearsay Map"</h1>
         <p>"Some of the merchants exaggerated. Travel their roads until the map is true."</p>
       </hgroup>
       <Tallies/>
+      <nav>
+        <button on.click={if game.is_comparing { game.return_to_road() } else { game.compare() }}>
+          if game.is_comparing { "Back to the road" } else { "Compare maps" }
+        </button>
+      </nav>
     </header>
-    <main class="table">
-      <div class="parchment"><LiveMap/></div>
-      <aside>
-        <Porthole/>
-        <Whereabouts/>
-        <RoadsOut/>
-        <JournalPage/>
-      </aside>
-      <Merchants/>
-    </main>
+    if game.is_comparing { <Ending/> } else { <Table/> }
   </div>
+}
+
+view Table() {
+  <main class="table">
+    <div class="parchment"><LiveMap/></div>
+    <aside>
+      <Porthole/>
+      <Whereabouts/>
+      <RoadsOut/>
+      <JournalPage/>
+    </aside>
+    <Merchants/>
+  </main>
 }
 
 view Tallies() {

@@ -1,6 +1,7 @@
 // One state of the parchment, in the units of the picture. A drawing says only where things are.
 // Which places a road joins is always read from the chart, so no redrawing can change that.
 import ./chart { Chart }
+import ./country
 import ./geometry { Point, bounds, point }
 import ./landscape { Landscape, Line }
 import ./layout
@@ -75,6 +76,13 @@ fn pucker(pins: [Pin]) -> Line {
     shift = (bent[i] - low) / (high - low) * point(width, height) - flat[i]
     flat[i] + shift.map(along => most_pucker * (along / 130.0).tanh())
   })
+}
+
+// The real coasts at this drawing's scale, lined up with it by the center of the towns.
+pub fn Drawing.true_coasts(self, land: World, real: Landscape) -> List<Line> {
+  real_center = geometry.center(List.filled_by(@towns.size, name => land.site(name)))
+  drawn_center = geometry.center(@towns)
+  real.moved(at => drawn_center + (at - real_center) * (@day_length / country.day_length)).coasts
 }
 
 pub fn Drawing.mix(self, other: Drawing, share: F64) -> Drawing {

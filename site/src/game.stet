@@ -55,11 +55,34 @@ action travel() {
   skip if running
 
   while @plan.first() is some(road) and @expedition.can_take(road) {
+    was_true = @expedition.is_map_true()
     await walk_along(@plan.remove(0))
     await arrive()
+    if @expedition.is_map_true() and not was_true { finish() }
   }
 
   @walk = none
+}
+
+pub var is_comparing = false
+
+pub fn compare() {
+  @plan = []
+  @is_comparing = true
+}
+
+pub fn return_to_road() {
+  finish.stop()
+  @is_comparing = false
+}
+
+// She gets a moment to see the finished map before it's laid beside the first.
+action finish() {
+  skip if running
+
+  @plan = []
+  await sleep(1.5s)
+  compare()
 }
 
 fn walk_along(road: Int) {

@@ -44,10 +44,14 @@ fn arrange(chart: Chart) -> List<Point> {
   var points = List.filled(chart.places.size, point(0.0, 0.0))
 
   for _ in 0..150 { sketch(edit points, roads, places) }
-  for _ in 0..200 {
+
+  // Headings are rough, and don't quite agree even with true days. They hold the first map open,
+  // but the more roads she has measured, the more the scribe lets the days have the last word.
+  measured = F64(roads.count(road => road.is_traveled())) / F64(roads.size)
+  for round in 0..200 {
     untangle(edit points, roads)
     spread_out(edit points, roads, places)
-    relax(edit points, roads)
+    relax(edit points, roads, max(1.0 - measured * F64(round) / 70.0, 0.03))
     hold_traveled(edit points, roads)
   }
 
@@ -75,11 +79,17 @@ fn sketch(edit points: [Point], roads: [Road], places: [Int]) {
   }
 }
 
-// Eases each road toward its length, and more gently toward its heading, which is only rough.
-fn relax(edit points: [Point], roads: [Road]) {
+// Eases each road toward its length, and more gently toward its heading.
+fn relax(edit points: [Point], roads: [Road], faith_in_headings: F64) {
   for road in roads {
     pull(edit points, road.from, road.to, F64(road.believed().days), 0.1)
-    geometry.swing(edit points, road.from, road.to, road.believed().heading, 0.08)
+    geometry.swing(
+      edit points,
+      road.from,
+      road.to,
+      road.believed().heading,
+      0.08 * faith_in_headings,
+    )
   }
 }
 

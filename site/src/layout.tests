@@ -35,6 +35,17 @@ test "the first map is well astray, and the last is within half a day" {
   expect land.days_astray(spots(wander(land, 1000).chart)) < 0.5
 }
 
+test "a map is within half a day as soon as it's true, though honest roads are left untraveled" {
+  land = world.generate(each(1..=20))
+  var chart = land.set_out().chart
+  for i, way in land.country.ways {
+    if way.leg != land.roads[i].rumor or i % 2 == 0 { chart.record(i, way.leg) }
+  }
+
+  for name, known in land.names { chart.merge(known.town, name) }
+  expect land.days_astray(spots(chart)) < 0.5
+}
+
 test "a chart whose roads can't help crossing isn't legible" {
   var roads = List<Road>()
   for to in 0..5 {

@@ -21,6 +21,16 @@ pub fn visit(tab: BrowserTab, towns: [Str]) {
   }
 }
 
+// Takes all seven exaggerated roads, and goes to each twin under both its names. The days are
+// 6, 6, 7, 5, 7, 5, 4, 8, then 7, 7, 6, 6, 8, 6, 5, 5, 6, and last 8, 7, 9, which make 128.
+pub fn play_to_the_end(tab: BrowserTab) {
+  visit(tab, ["Corvo", "Farrow", "Thole", "Ulver", "Sarn", "Ilmen", "Yarrow", "Velm"])
+  visit(tab, [
+    "Farrow", "Ansk", "Durazzo", "Farrow", "Korda", "Brannock", "Dunmarrow", "Ansk", "Korda",
+  ])
+  visit(tab, ["Farrow", "Velm", "Kessock"])
+}
+
 pub fn tallies(tab: BrowserTab) -> List<Text> { tab.texts(css(".tallies dd")) }
 
 pub fn whereabouts(tab: BrowserTab) -> List<Text> { tab.texts(css(".whereabouts > *")) }

@@ -40,6 +40,16 @@ pub fn World.set_out(self) -> Expedition {
   Expedition(truth, @roads, @home)
 }
 
+// The expedition after these roads. It ends at the first that she couldn't have taken.
+pub fn World.replay(self, roads: [Int]) -> Expedition {
+  var expedition = @set_out()
+  for road in roads {
+    if not expedition.travel(road) { break }
+  }
+
+  expedition
+}
+
 // Where the town that has this name really is.
 pub fn World.site(self, name: Int) -> Point { @country.towns[@names[name].town] }
 

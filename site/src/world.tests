@@ -37,3 +37,18 @@ test "enough travel makes any map true" (seed: Seed) {
   expect expedition.doubled_towns().found == 3
   expect expedition.tall_tales().found == expedition.tall_tales().total
 }
+
+test "being astray is measured in days, and a shift of the whole map doesn't count" {
+  world = generate(1)
+  var spots = List.filled_by(17, name => world.site(name) / 27.0 + 40.0)
+  expect world.days_astray(spots) < 0.001
+
+  // Two names move opposite ways, which leaves the center where it was.
+  spots[0].x += 8.5
+  spots[1].x -= 8.5
+  expect world.days_astray(spots).is_near(1.0, 0.001)
+}
+
+test "a replay ends at the first road that she couldn't have taken" {
+  expect generate(1).replay([6, 9, 0, 22]).journeys.map(journey => journey.road) == [6, 9]
+}

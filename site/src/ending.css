@@ -1,0 +1,26 @@
+.ending { display: grid; gap: 1rem; align-content: start; padding-bottom: 2rem; }
+.ending > * { min-width: 0; }
+hgroup, figcaption { text-align: center; }
+h2 { margin: 0.5rem 0 0; color: var(--gold); font-size: 2.3rem; font-style: italic; font-weight: normal; outline: none; }
+h3 { margin: 0.4rem 0 0; font-size: 1.25rem; font-variant: small-caps; font-weight: normal; letter-spacing: 0.04em; }
+p { margin: 0; color: var(--faded); }
+.summary { color: var(--paper); font-size: 1.1rem; }
+
+.pair { display: grid; grid-template-columns: 1fr 1fr; gap: 1.25rem; }
+figure { margin: 0; }
+svg { display: block; width: 100%; }
+.truth { fill: none; stroke: #17509c; stroke-width: 2.5; stroke-linejoin: round; }
+
+.controls { display: flex; flex-wrap: wrap; justify-content: center; gap: 0.75rem 3rem; }
+label { display: flex; align-items: center; gap: 0.6rem; white-space: nowrap; }
+.replay input { width: min(18rem, 45vw); }
+
+@media (max-width: 40rem) {
+  .pair { grid-template-columns: 1fr; }
+}
+@media (prefers-reduced-motion: no-preference) {
+  .ending { animation: appear 0.8s; }
+}
+@keyframes appear {
+  from { opacity: 0; }
+}

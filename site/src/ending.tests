@@ -1,0 +1,78 @@
+import test_tabs { css, wait }
+import ./page_helpers { open_game, play_to_the_end, points_in, tallies, visit, whereabouts }
+import ./geometry
+
+with test_tabs
+
+test "the game ends with the first and last maps side by side" {
+  set_time_limit(180s)
+  tab = open_game()
+  first_coast = tab.attribute(css(".map .land"), "d")
+  play_to_the_end(tab)
+  expect tab.texts(css(".ending hgroup > *")) == [
+    "The map is true",
+    "In 128 days she traveled 16 of the 23 roads, caught 7 tall tales and merged 3 pairs of twins.",
+  ]
+  expect tab.texts(css("figcaption > *")) == [
+    "The first map",
+    "17 towns and 7 monsters. The average town is 2.8 days from its true place.",
+    "The last map",
+    "14 towns and 0 monsters. The average town is 0.3 days from its true place.",
+  ]
+  expect tab.attribute(css(".plate-first .land"), "d") == first_coast
+  expect tab.count(css(".plate-first .monster")) == 7
+    and tab.count(css(".plate-last .monster")) == 0
+  expect tab.texts(css(".plate-last .alias")).sorted() == ["or Brannock", "or Kessock", "or Ulver"]
+
+  // The real coast is everywhere within a day of the last map's, and far from the first's.
+  tab.click("Trace the real coast over both")
+  gaps = ["first", "last"].map(plate => {
+    inked = points_in(tab, ".plate-{plate} .land", "d")
+    real = points_in(tab, ".plate-{plate} .truth", "d")
+    List.filled_by(real.size, i => geometry.distance(real[i], inked[i])).max() else 0.0
+  })
+
+  expect gaps[0] > 60.0 and gaps[1] < 27.0
+
+  // She can go on traveling, and isn't sent back to the ending.
+  tab.click("Back to the road")
+  visit(tab, ["Galata"])
+  expect whereabouts(tab)[0] == "Galata" and tallies(tab) == ["133", "7 of 7", "3 of 3"]
+}
+
+test "the maps can be compared at any time, without giving the real coast away" {
+  set_time_limit(120s)
+  tab = open_game()
+  tab.click("Compare maps")
+  expect tab.texts(css(".summary")) == ["She hasn’t set out yet, so it’s all still hearsay."]
+  expect tab.is_visible("She hasn’t traveled a road yet.")
+
+  tab.click("Back to the road")
+  visit(tab, ["Jorvale", "Yarrow", "Velm", "Yarrow"])
+  tab.click("Compare maps")
+  expect tab.texts(css(".ending hgroup > *")) == [
+    "The map so far",
+    "In 31 days she traveled 3 of the 23 roads, caught 1 tall tale and merged 0 pairs of twins.",
+  ]
+  expect tab.count(css("input[type=checkbox]")) == 0
+  expect tab.texts(css(".ledger tbody td")).chunks(5).map(row => row.join(", ")) == [
+    "Yarrow to Velm, Oda, 16, 8, 8",
+    "Velm to Jorvale, Ilse, 6, 6, 0",
+    "Jorvale to Yarrow, Bram, 9, 9, 0",
+  ]
+
+  tab.type("Replay her journeys", "2")
+  expect tab.texts(css(".plate-last h3")) == ["The map on day 15"]
+  expect tab.texts(css(".plate-last .traveled .days")) == ["6", "9"]
+}
+
+test "comparing in the middle of a route stops her at the next town, and takes that road in" {
+  set_time_limit(120s)
+  tab = open_game()
+  tab.click("Travel to Ilmen")
+  wait(1s)
+  tab.click("Compare maps")
+  wait(20s)
+  expect tallies(tab)[0] == "6" and tab.texts(css(".plate-last h3")) == ["The last map"]
+  expect tab.texts(css(".plate-last .traveled .days")) == ["6"]
+}

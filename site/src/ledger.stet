@@ -1,0 +1,36 @@
+// Each road that she has traveled, with what was said of it and what she found.
+import fields
+import extra/data_table
+import ./game
+import ./lore { Merchant }
+
+pub data Line { road: Text, teller: Text, rumored: Int, traveled: Int, stretch: Int }
+pub Line is fields.Fields
+
+live lines = game.expedition.journeys.filter(journey => journey.is_first_time).map(journey => {
+  tale = game.land.roads[journey.road]
+  Line {
+    road: "{game.land.names[journey.from].text} to {game.land.names[journey.to].text}",
+    teller: Merchant.all[tale.teller].title,
+    rumored: tale.rumor.days,
+    traveled: journey.days,
+    stretch: tale.rumor.days - journey.days,
+  }
+})
+
+pub view Ledger() {
+  live columns = [
+    data_table.column("road", "Road"),
+    data_table.column("teller", "Told by"),
+    data_table.column("rumored", "Days rumored", numeric: true),
+    data_table.column("traveled", "Days traveled", numeric: true),
+    data_table.column("stretch", "Days invented", numeric: true),
+  ]
+  live table =
+    data_table.table(@lines, line => line.road, @columns, default_sort: "-stretch", is_paged: false)
+
+  <section class="ledger">
+    <h3>"The reckoning"</h3>
+    <data_table.Table table={@table} label="The reckoning" empty="She hasn’t traveled a road yet."/>
+  </section>
+}
