@@ -3,10 +3,13 @@ import ./game
 import ./journal_page { JournalPage }
 import ./live_map { LiveMap }
 import ./merchants { Merchants }
+import ./new_map { NewMap }
 import ./porthole { Porthole }
 import ./roads_out { RoadsOut, Whereabouts }
 
 view Page() {
+  var is_choosing_map = false
+
   <div class="desk" class.playing={not game.is_comparing}>
     <header>
       <hgroup>
@@ -18,9 +21,13 @@ view Page() {
         <button on.click={if game.is_comparing { game.return_to_road() } else { game.compare() }}>
           if game.is_comparing { "Back to the road" } else { "Compare maps" }
         </button>
+        <button class.primary={game.expedition.is_map_true()} on.click={@is_choosing_map = true}>
+          "New map"
+        </button>
       </nav>
     </header>
-    if game.is_comparing { <Ending/> } else { <Table/> }
+    if game.is_comparing { <Ending/> } else { <Table key={game.land.seed}/> }
+    if @is_choosing_map { <NewMap on.close={@is_choosing_map = false}/> }
   </div>
 }
 

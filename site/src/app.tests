@@ -57,7 +57,7 @@ fn drawn_links(tab: BrowserTab) -> List<Text> {
   towns = tab.texts(css(".town .name"))
   spots = towns.map(town => town_at(tab, town))
   List.filled_by(tab.count(css(".road")), road => {
-    curve = points_in(tab, ".road:nth-of-type({road + 1}) .track", "d")
+    curve = points_in(tab, ".roads > :nth-child({road + 1}) .track", "d")
     [curve[0], curve[2]]
       .map(end => towns[spots.find(end) else panic("a road ends nowhere")])
       .join("-")

@@ -1,4 +1,6 @@
 // The state of the page: which world it is, where she has been, and what's moving.
+import json { Json }
+import storage
 import ./drawing { Drawing }
 import ./landscape
 import ./world { Seed }
@@ -13,10 +15,15 @@ const retracing_ms_a_day = 130.0
 // the map. They differ if the road was exaggerated, since she then arrives early.
 pub data Walk { road: Int, is_forward: Bool, share: F64 = 0.0, inked_share: F64 = 0.0 }
 
-var seed: Seed = 1
-pub var expedition = world.generate(1).set_out()
+// The rest of a game can be worked out again from its map's number and the roads that she took.
+data Saved { seed: Seed = 1, roads: List<Int> = [] }
+Saved is Json
 
-pub live land = world.generate(@seed)
+live saved = storage.slot("expedition", Saved {}, on.outside_change: catch_up())
+
+pub var land = world.generate(@saved.value.seed)
+pub var expedition = @land.replay(@saved.value.roads)
+
 pub live real = landscape.survey(@land)
 live latest = drawing.draw(@land, @real, @expedition.chart)
 
@@ -64,7 +71,7 @@ action travel() {
   @walk = none
 }
 
-pub var is_comparing = false
+pub var is_comparing = @expedition.is_map_true()
 
 pub fn compare() {
   @plan = []
@@ -103,6 +110,7 @@ fn arrive() {
   before = copy @latest
   is_news = not @expedition.chart.roads[road].is_traveled()
   _ = @expedition.travel(road)
+  save()
   if not is_news { return }
 
   @earlier = before
@@ -129,4 +137,25 @@ fn animate(milliseconds: F64, show: fn(F64)) {
     last_frame = now
     show(min(elapsed / milliseconds, 1.0))
   }
+}
+
+pub fn start(seed: Seed) {
+  resume(Saved { seed })
+  save()
+}
+
+// Another tab has played on.
+fn catch_up() { resume(copy @saved.value) }
+
+// Drops whatever is under way, and takes up another game.
+fn resume(game: Saved) {
+  travel.stop()
+  return_to_road()
+  (@plan, @walk, @earlier) = ([], none, none)
+  if game.seed != @land.seed { @land = world.generate(game.seed) }
+  @expedition = @land.replay(game.roads)
+}
+
+fn save() {
+  @saved.set(Saved { seed: @land.seed, roads: @expedition.journeys.map(journey => journey.road) })
 }

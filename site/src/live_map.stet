@@ -31,35 +31,25 @@ fn roads_to(goal: Goal) -> List<Int> {
   }
 }
 
-// The map traces her plan, or else the way to whatever is under the pointer.
-var hovered: Goal? = none
-
-live traced = if @hovered is some(goal) and game.plan.is_empty() {
-  roads_to(goal)
-} else {
-  game.plan
-}
-
 fn go(goal: Goal) {
-  @hovered = none
-
   // A second click on the road that she's on doesn't send her back along it.
   is_under_way = game.is_walking and game.walk is some(walk) and goal == :road(walk.road)
   game.follow(if is_under_way { [] } else { roads_to(goal) })
 }
 
-view Road(index: Int) {
-  <InkedRoad
-    chart={@chart}
-    index={index}
-    drawing={game.shown}
-    class.picked={merchants.in_question == @chart.roads[index].teller}
-    class.traced={@traced.has(index)}
+// A road or a town, which she can be sent to. A click ends the preview of the way there.
+view Target(goal: Goal, edit hovered: Goal?, children: view()) {
+  <g
     role="presentation"
-    on.click={go(:road(index))}
-    on.pointerenter={@hovered = :road(index)}
+    on.click={
+      @hovered = none
+      go(goal)
+    }
+    on.pointerenter={@hovered = goal}
     on.pointerleave={@hovered = none}
-  />
+  >
+    children()
+  </g>
 }
 
 view Town(name: Int) {
@@ -71,23 +61,39 @@ view Town(name: Int) {
     role="button"
     tabindex="0"
     aria-label="Travel to {game.land.names[name].text}"
-    on.click={go(:town(name))}
     on.keydown.enter={go(:town(name))}
     on.keydown.space.prevent={go(:town(name))}
-    on.pointerenter={@hovered = :town(name)}
-    on.pointerleave={@hovered = none}
   />
 }
 
 pub view LiveMap() {
+  // The map traces her plan, or else the way to whatever is under the pointer.
+  var hovered: Goal? = none
+  live traced = if @hovered is some(goal) and game.plan.is_empty() {
+    roads_to(goal)
+  } else {
+    game.plan
+  }
+
   <svg class="map" viewBox="0 0 {drawing.width} {drawing.height}" role="group" aria-label="The map">
     <Sheet id="sheet" drawing={game.shown}/>
-    <g>
-      for index in 0..@chart.roads.size { <Road index={index}/> }
+    <g class="roads">
+      for index, road in @chart.roads key index {
+        <Target goal={:road(index)} hovered={edit @hovered}>
+          <InkedRoad
+            chart={@chart}
+            index={index}
+            drawing={game.shown}
+            class.picked={merchants.in_question == road.teller}
+            class.traced={@traced.has(index)}
+          />
+        </Target>
+      }
     </g>
     <circle class="halo" r="23" cy="-5" transform={ink.translate(@token)}/>
     for name in 0..@chart.places.size {
-      if is_inked(name) { <Town name={name}/> }
+      if not is_inked(name) { continue }
+      <Target goal={:town(name)} hovered={edit @hovered}><Town name={name}/></Target>
     }
     <g class="token" class.resting={game.walk is none} transform={ink.translate(@token)}>
       <g class="pin">

@@ -35,7 +35,7 @@ test "a change of mind, on the road or while the map bends, starts from her next
 
 test "a click on a far road takes her along it" {
   tab = open_game()
-  tab.click(css(".road:nth-of-type(16) .days"))
+  tab.click(css(".roads > :nth-child(16) .days"))
   wait(20s)
   expect whereabouts(tab)[0] == "Ansk" and tallies(tab) == ["19", "1 of 7", "0 of 3"]
 }

@@ -1,0 +1,88 @@
+import test_tabs { BrowserTab, css, open_blank_tab, wait }
+import ./page_helpers { open_game, tallies, town_at, visit, whereabouts }
+
+with test_tabs
+
+fn start_map(tab: BrowserTab, number: Str) {
+  tab.click("New map")
+  tab.type("Map number", number)
+  tab.click("Set out")
+}
+
+fn names_of(seed: Seed) -> List<Text> { world.generate(seed).names.map(name => name.text) }
+
+test "a reload keeps her journeys, apart from one that she hadn't finished" {
+  tab = open_game()
+  visit(tab, ["Yarrow"])
+  yarrow = town_at(tab, "Yarrow")
+  tab.click("Travel to Ilmen")
+  wait(0.5s)
+  tab.reload()
+  expect whereabouts(tab)[0] == "Yarrow" and tallies(tab) == ["8", "1 of 7", "0 of 3"]
+  expect town_at(tab, "Yarrow") == yarrow
+}
+
+test "a new map starts afresh, even on the road or while the old one bends" {
+  tab = open_game()
+  tab.click("Travel to Ilmen")
+  wait(each(1s, 3.2s))
+  start_map(tab, "2")
+  wait(20s)
+  expect tab.texts(css(".town .name")) == names_of(2) and tallies(tab)[0] == "0"
+  tab.reload()
+  expect tab.texts(css(".town .name")) == names_of(2)
+}
+
+test "the same number starts the same map again" {
+  tab = open_game()
+  visit(tab, ["Yarrow"])
+  start_map(tab, "1")
+  expect whereabouts(tab)[0] == "Velm" and tallies(tab) == ["0", "0 of 7", "0 of 3"]
+}
+
+test "a bad number can't be used, and canceling loses nothing" {
+  tab = open_game()
+  visit(tab, ["Yarrow"])
+  tab.click("New map")
+  expect tab.is_visible("Her 8 days on this map will be forgotten.")
+    and not tab.is_disabled("Set out")
+  for number in ["", "0", "10000", "six"] {
+    tab.type("Map number", number)
+    expect tab.is_disabled("Set out")
+  }
+
+  tab.click("Cancel")
+  expect tallies(tab)[0] == "8"
+}
+
+test "two tabs that set out at once agree on the journey that ended first" {
+  (first, second) = (open_game(), open_game())
+  first.click("Travel to Kessock")
+  second.click("Travel to Jorvale")
+  wait(20s)
+  for tab in [first, second] {
+    expect whereabouts(tab)[0] == "Jorvale" and tallies(tab)[0] == "6"
+  }
+
+  first.click("Travel to Ilmen")
+  wait(1s)
+  start_map(second, "2")
+  wait(20s)
+  expect first.texts(css(".town .name")) == names_of(2) and tallies(first)[0] == "0"
+}
+
+test "a damaged save is played as far as it makes sense" {
+  (text, days) =
+    each((`{"seed":1,"roads":[6,99,9]}`, 6), (`{"seed":0,"roads":[6]}`, 0), ("nonsense", 0))
+  tab = open_blank_tab()
+  tab.store(:local, "expedition", text)
+  tab.visit("/")
+  expect tallies(tab)[0] == "{days}"
+}
+
+test "she can travel though nothing can be saved" {
+  tab = open_game()
+  tab.set_storage_full(true)
+  visit(tab, ["Jorvale", "Galata"])
+  expect tallies(tab)[0] == "15"
+}
