@@ -23,3 +23,20 @@ nav button { flex: 1; }
 .table { display: grid; grid-template: minmax(0, 1fr) auto / minmax(0, 1fr) 20.5rem; gap: 0.6rem 1.25rem; }
 .parchment { min-height: 0; }
 aside { grid-row: span 2; display: flex; flex-direction: column; gap: 0.6rem; min-height: 0; }
+
+/* On a narrow screen the page scrolls, and the window sits beside her roads, under the map. */
+@media (max-width: 58rem) {
+  .desk { padding-inline: 0.6rem; }
+  .playing { height: auto; }
+  header { gap: 0.4rem 1rem; }
+  hgroup { flex-basis: 100%; }
+  h1 { font-size: 1.5rem; }
+  hgroup p { font-size: 0.9rem; }
+  .tallies { flex: 1; justify-content: space-between; gap: 0.75rem; white-space: nowrap; }
+  .tallies dd { font-size: 1.1rem; }
+  nav { flex: 1; }
+
+  .table { grid-template: none / minmax(0, 1fr); align-content: start; }
+  .parchment { aspect-ratio: 1000 / 780; }
+  aside { display: grid; grid-template-columns: auto minmax(0, 1fr); gap: 0.4rem 0.9rem; align-items: start; grid-row: auto; }
+}

@@ -1,3 +1,4 @@
+import extra/zoomable { Zoomable }
 import ./ending { Ending }
 import ./game
 import ./journal_page { JournalPage }
@@ -33,7 +34,9 @@ view Page() {
 
 view Table() {
   <main class="table">
-    <div class="parchment"><LiveMap/></div>
+    <div class="parchment">
+      <Zoomable label="The parchment" most={4.0} fills={true}><LiveMap/></Zoomable>
+    </div>
     <aside>
       <Porthole/>
       <Whereabouts/>

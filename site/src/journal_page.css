@@ -23,3 +23,7 @@ li.mood-twins { color: var(--gold); }
 @keyframes write {
   from { opacity: 0; translate: 0 -0.5rem; }
 }
+
+@media (max-width: 58rem) {
+  .journal { grid-column: 1 / -1; max-height: 11rem; }
+}

@@ -1,4 +1,4 @@
-import test_tabs { css, wait }
+import test_tabs { css, open_blank_tab, wait }
 import ./page_helpers { open_game, tallies, whereabouts }
 
 with test_tabs
@@ -67,4 +67,31 @@ test "a town can be chosen from the keyboard" {
   tab.press_in("Travel to Farrow", each("enter", "space"))
   wait(8s)
   expect whereabouts(tab)[0] == "Farrow"
+}
+
+test "it fits a phone, where a tap on a town sets her off" {
+  set_time_limit(120s)
+  tab = open_blank_tab()
+  tab.add_touch_screen()
+  tab.resize(360, 740)
+  tab.visit("/")
+  tab.set_frame_rate(4)
+  tab.tap("Travel to Jorvale")
+  wait(6s)
+  expect whereabouts(tab)[0] == "Jorvale" and not tab.overflows_horizontally(css("html"))
+  tab.tap("Compare maps")
+  expect tab.is_visible("The map so far") and not tab.overflows_horizontally(css("html"))
+}
+
+test "dragging the zoomed map by a town doesn't send her there, and a click still does" {
+  set_time_limit(120s)
+  tab = open_game()
+  tab.click("Zoom in")
+  wait(1s)
+  tab.drag("Travel to Farrow", "Travel to Corvo")
+  wait(6s)
+  expect tallies(tab)[0] == "0"
+  tab.click("Travel to Farrow")
+  wait(6s)
+  expect tallies(tab)[0] == "7"
 }

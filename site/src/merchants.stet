@@ -32,7 +32,7 @@ pub view Merchants() {
           <span class="who">
             <strong>{merchant.title}</strong> " " <em>{verdict(standing)}</em>
           </span>
-          <small>"{tales.count(road => road.is_traveled())} of {tales.size} roads traveled"</small>
+          <small>"{tales.count(road => road.is_traveled())} of {tales.size} traveled"</small>
         </button>
       </li>
     }

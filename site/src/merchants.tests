@@ -11,7 +11,7 @@ test "one journey shows what a merchant is worth, and marks his other roads" {
     "Oda exaggerates!", "Bram truthful", "Yusra untried", "Piet untried", "Ilse truthful",
     "Cosimo untried",
   ]
-  expect tab.texts(css(".merchants small")).map(text => text.replace(" roads traveled", ""))
+  expect tab.texts(css(".merchants small")).map(text => text.replace(" traveled", ""))
     == ["1 of 4", "2 of 4", "0 of 4", "0 of 4", "1 of 4", "0 of 3"]
   expect tab.texts(css(".road.suspect .days")) == ["11", "14", "11"]
 }

@@ -56,3 +56,7 @@ path { stroke-linejoin: round; stroke-linecap: round; }
   from { rotate: -4deg; }
   to { rotate: 5deg; translate: 0 -0.8px; }
 }
+
+@media (max-width: 58rem) {
+  .porthole { grid-row: span 2; width: clamp(7.5rem, 30vw, 14rem); margin-inline: 0.5rem 0.2rem; }
+}

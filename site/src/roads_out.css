@@ -10,7 +10,7 @@ li button {
   align-items: center;
   gap: 0.5rem;
   width: 100%;
-  padding: 0.4rem 0.7rem;
+  padding: 0.28rem 0.7rem;
   border-radius: 3px;
   background: var(--paper);
   color: var(--ink);
@@ -20,3 +20,9 @@ li button:hover { background: #fff8e4; }
 li button[aria-disabled="true"] { opacity: 0.55; }
 li button svg { width: 1.1rem; height: 1.1rem; fill: var(--vermilion); }
 .days { margin-left: auto; font-size: 0.95rem; font-style: italic; }
+
+@media (max-width: 58rem) {
+  li button { gap: 0.3rem; padding: 0.45rem 0.4rem; font-size: 0.9rem; }
+  .days { font-size: 0.8rem; line-height: 1.1; text-align: right; }
+  .stop { position: static; translate: none; }
+}
