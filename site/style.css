@@ -25,3 +25,14 @@
 }
 
 body { background: var(--desk); color: var(--paper); }
+
+/* The paper's grain is a layer of its own over the page, so it isn't painted again as the map bends. */
+body::after {
+  content: "";
+  position: fixed;
+  inset: 0;
+  background: url(/grain.svg);
+  opacity: 0.7;
+  pointer-events: none;
+  will-change: transform;
+}

@@ -126,8 +126,15 @@ fn arrive() {
   @earlier = none
 }
 
-// Calls `show` on each frame, with a share that rises from 0 to 1.
+// Calls `show` on each frame, with a share that rises from 0 to 1. For someone who would rather
+// not see things move, it pauses and then jumps to the end.
 fn animate(milliseconds: F64, show: fn(F64)) {
+  if Window.matches_media("(prefers-reduced-motion: reduce)") {
+    await sleep(400ms)
+    show(1.0)
+    return
+  }
+
   var last_frame = await Window.next_frame(), elapsed = 0.0
   while elapsed < milliseconds {
     now = await Window.next_frame()

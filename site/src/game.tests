@@ -5,7 +5,7 @@ with test_tabs
 
 fn start_map(tab: BrowserTab, number: Str) {
   tab.click("New map")
-  tab.type("Map number", number)
+  tab.type("Map number From 1 to 9999", number)
   tab.click("Set out")
 }
 
@@ -47,7 +47,7 @@ test "a bad number can't be used, and canceling loses nothing" {
   expect tab.is_visible("Her 8 days on this map will be forgotten.")
     and not tab.is_disabled("Set out")
   for number in ["", "0", "10000", "six"] {
-    tab.type("Map number", number)
+    tab.type("Map number From 1 to 9999", number)
     expect tab.is_disabled("Set out")
   }
 
@@ -85,4 +85,13 @@ test "she can travel though nothing can be saved" {
   tab.set_storage_full(true)
   visit(tab, ["Jorvale", "Galata"])
   expect tallies(tab)[0] == "15"
+}
+
+test "with reduced motion, a journey is over in a moment" {
+  set_time_limit(120s)
+  tab = open_game()
+  tab.set_reduced_motion(true)
+  tab.click("Travel to Yarrow")
+  wait(1s)
+  expect tallies(tab) == ["8", "1 of 7", "0 of 3"] and tab.count(css(".monster")) == 6
 }

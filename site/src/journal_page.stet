@@ -13,7 +13,7 @@ pub view JournalPage() {
     </ol>
     <div class="advice">
       <p>
-        <b>"Click a town to set out."</b> " Each road you travel puts its true length on the map."
+        <b>"Click a town to set out."</b> " Each road she travels puts its true length on the map."
       </p>
       <p>
         "A merchant who stretches one road stretches them all, and every tall tale breeds a monster in the sea."

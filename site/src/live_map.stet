@@ -85,7 +85,7 @@ pub view LiveMap() {
             index={index}
             drawing={game.shown}
             class.picked={merchants.in_question == road.teller}
-            class.traced={@traced.has(index)}
+            class.traced={@traced.has(index) or (game.is_walking and game.walk?.road == index)}
           />
         </Target>
       }

@@ -15,11 +15,14 @@ pub view NewMap(on.close) {
     <form on.submit={start()}>
       <h2>"A new map"</h2>
       <p>
-        "Each number is a different country, with its own tales. This one is number {game.land.seed}. "
+        "Each number is a different country, with its own tales. She’s now on number {game.land.seed}. "
         "Enter that to try it again in fewer days, or give it to a friend."
       </p>
       <label>
-        "Map number" <input inputmode="numeric" autofocus required value={edit @number}/>
+        "Map number"
+        <input inputmode="numeric" autofocus required value={edit @number}/> <small>
+          "From 1 to 9999"
+        </small>
       </label>
       if not game.expedition.journeys.is_empty() {
         <p class="warning">
