@@ -3,7 +3,6 @@
 @palette { color: #d9a93f; gray: warm }
 
 :root {
-  color-scheme: dark;
   --font-sans: "Iowan Old Style", "Palatino Linotype", Palatino, "Book Antiqua", Georgia, serif;
   --font-heading: var(--font-sans);
   --font-size: 16px;
@@ -14,6 +13,10 @@
   --faded: #c2ad88;
   --gold: #ecc463;
   --vermilion: #b5361c;
+}
+
+/* The page is always dark, and the look's grays are warmed to match the desk. */
+:root.dark {
   --background: #241a13;
   --foreground: #f3e7c8;
   --card: #2f2218;
@@ -24,12 +27,12 @@
   --border: #4a3826;
 }
 
-body { background: var(--desk); color: var(--paper); }
+body { position: relative; background: var(--desk); color: var(--paper); }
 
 /* The paper's grain is a layer of its own over the page, so it isn't painted again as the map bends. */
 body::after {
   content: "";
-  position: fixed;
+  position: absolute;
   inset: 0;
   background: url(/grain.svg);
   opacity: 0.7;
