@@ -110,3 +110,8 @@ test "the journal has the latest journey on top" {
     "Day 6. Velm to Jorvale in 6 days, just as Ilse the amber trader said.",
   ]
 }
+
+test "nothing that's pressed at random breaks the page" {
+  set_time_limit(120s)
+  open_game().run_random_steps(60)
+}

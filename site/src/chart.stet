@@ -62,6 +62,10 @@ pub fn Chart.roads_at(self, name: Int) -> List<Int> {
 
 // The name at the other end of a road, for someone who sets out from `name`.
 pub fn Chart.far_end(self, road: Int, name: Int) -> Int {
+  require 0 <= road < @roads.size and @has_name(name) and @meets(road, name)
+  claim (@places[@roads[road].from], @roads[road].to) == (@places[name], result)
+    or (@places[@roads[road].to], @roads[road].from) == (@places[name], result)
+
   if @is_one_place(@roads[road].from, name) { @roads[road].to } else { @roads[road].from }
 }
 

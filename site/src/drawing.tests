@@ -27,3 +27,19 @@ test "travel brings the inked coast to within a day of the real one" {
   expect coast_error(land, 1000) < 1.0
   expect coast_error(land, 0) > 3.0 * coast_error(land, 1000)
 }
+
+// Whether a map has its twins, is drawn to scale part of the way through, and can be made true.
+// slow/every_map.sh asks this of every map.
+fn is_sound(seed: world.Seed) -> Bool {
+  land = world.generate(seed)
+  chart = wander(land, seed % 40, seed).chart
+  drawing = draw(land, landscape.survey(land), chart)
+  is_to_scale = chart.roads.all(road => {
+    days = distance(drawing.towns[road.from], drawing.towns[road.to]) / drawing.day_length
+    not road.is_traveled() or days.is_near(F64(road.believed().days), 0.1)
+  })
+
+  land.names.size == 17 and is_to_scale and wander(land, 3000).is_map_true()
+}
+
+expect is_sound(1) and is_sound(9999)

@@ -88,6 +88,15 @@ pub fn Expedition.travel(edit self, road: Int) -> Bool {
     }
   }
 
+  // No place gains a road that doesn't really end in its town.
+  claim every name, town in @truth.towns {
+    every i, was in before.roads {
+      if @chart.meets(i, name) {
+        @truth.towns[was.from] == town or @truth.towns[was.to] == town
+      }
+    }
+  }
+
   if not @can_take(road) { return false }
 
   there = @chart.far_end(road, @here)
