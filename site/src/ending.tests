@@ -38,6 +38,10 @@ test "the game ends with the first and last maps side by side" {
   tab.click("Back to the road")
   visit(tab, ["Galata"])
   expect whereabouts(tab)[0] == "Galata" and tallies(tab) == ["133", "7 of 7", "3 of 3"]
+
+  // A finished game opens at its ending.
+  tab.reload()
+  expect tab.is_visible("The map is true")
 }
 
 test "the maps can be compared at any time, without giving the real coast away" {

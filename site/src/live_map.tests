@@ -1,5 +1,6 @@
 import test_tabs { css, open_blank_tab, wait }
-import ./page_helpers { open_game, tallies, whereabouts }
+import ./geometry { distance }
+import ./page_helpers { open_game, points_in, tallies, town_at, whereabouts }
 
 with test_tabs
 
@@ -94,4 +95,25 @@ test "dragging the zoomed map by a town doesn't send her there, and a click stil
   tab.click("Travel to Farrow")
   wait(6s)
   expect tallies(tab)[0] == "7"
+}
+
+test "on an exaggerated road, her pin has gone only as far as her days would take it" {
+  tab = open_game()
+  (velm, yarrow) = (town_at(tab, "Velm"), town_at(tab, "Yarrow"))
+  tab.click("Travel to Yarrow")
+
+  // This is about the fifth day of a rumored sixteen.
+  wait(2.1s)
+  pin = points_in(tab, ".token", "transform")[0]
+  expect (distance(velm, pin) / distance(velm, yarrow)).is_near(5.0 / 16.0, 0.05)
+}
+
+test "each town is drawn with its own roofs, and each road's arrow points away from her" {
+  tab = open_game()
+  for (town, paint) in [("Velm", "blue"), ("Kessock", "red"), ("Korda", "red"), ("Corvo", "gold")] {
+    expect tab.count(css("[aria-label='Travel to {town}'] .paint-{paint}")) == 1
+  }
+
+  // The road to Kessock was told from Kessock, as running east.
+  expect tab.attribute(css(".roads-out li:first-child path"), "transform") == "rotate(270.0)"
 }

@@ -26,10 +26,11 @@ test "the window follows her from one real town to the next, by boat where there
   expect tab.count(css(".traveler.west")) == 1
 }
 
-test "twins are the same spot in the real country" {
+test "twins are the same town in the real country" {
   tab = open_game()
   visit(tab, ["Corvo"])
   corvo = looks_at(tab)
+  expect tab.count(css("[transform='{ink.translate(corvo)}'] .paint-gold")) == 1
   visit(tab, ["Farrow", "Thole", "Ulver"])
   expect looks_at(tab) == corvo
 }
