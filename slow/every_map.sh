@@ -2,6 +2,13 @@
 # Makes every map that a player can ask for, and plays each one. It takes several minutes.
 set -e
 cd "$(dirname "$0")/.."
-report=$(stet eval site/src/drawing.tests --for 30m 'is_sound(each(1..=9999))')
-echo "$report"
-echo "$report" | grep -q 'true (all 9999 cases)'
+
+# Expects a line to be true in this many cases.
+check() {
+  report=$(stet eval "$1" --for 60m "$2")
+  echo "$report"
+  echo "$report" | grep -q "true (all $3 cases)"
+}
+
+check site/src/world.tests 'is_unchanged(each(0..20))' 20
+check site/src/drawing.tests 'is_sound(each(1..=9999))' 9999

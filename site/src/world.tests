@@ -1,3 +1,5 @@
+import codec
+import sha256
 import ./helpers { wander }
 
 test "each tale is of a real road, between names of the towns at its ends" {
@@ -51,4 +53,37 @@ test "being astray is measured in days, and a shift of the whole map doesn't cou
 
 test "a replay ends at the first road that she couldn't have taken" {
   expect generate(1).replay([6, 9, 0, 22]).journeys.map(journey => journey.road) == [6, 9]
+}
+
+// A digest of all that a save relies on, in one batch of 500 worlds.
+fn fingerprint(batch: Int) -> Text {
+  var text = ""
+  for number in batch * 500..(batch + 1) * 500 {
+    world = generate(Seed.of(number) else continue)
+    text.add("\n{world.home}")
+    for name in world.names { text.add(" {name.text} {name.town}") }
+    for i, road in world.roads {
+      text.add(" {road.from} {road.to} {road.teller}")
+      for leg in [road.rumor, world.country.ways[i].leg] {
+        text.add(" {leg.days} {leg.heading.name}")
+      }
+    }
+  }
+
+  codec.hex(sha256.sha256(text)[..4])
+}
+
+const fingerprints: List<Text> = [
+  "026da549", "673f05be", "06fa9731", "3bd5f0bd", "619d8a5e", "6a8eee96", "a05250bc", "d6f0c76e",
+  "ae7463d6", "8f06cb64", "1b3f092d", "5f615efb", "43cbf4b8", "5735604a", "44e76b48", "7776970f",
+  "b0341752", "5a25eb61", "cf8d022b", "b7a6fbaf",
+]
+
+// If a batch changes, players' saves are replayed in other countries. slow/every_map.sh asks this
+// of every batch.
+fn is_unchanged(batch: Int) -> Bool { fingerprint(batch) == fingerprints[batch] }
+
+test "a map's number still means the same world" {
+  set_time_limit(120s)
+  expect is_unchanged(0)
 }
