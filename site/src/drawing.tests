@@ -1,6 +1,8 @@
 import ./country
+import ./expedition { Expedition }
 import ./geometry { distance }
-import ./helpers { wander }
+import ./helpers { charts_of, wander }
+import ./ink
 
 test "the whole sheet and every town fit in the picture" {
   land = world.generate(each(1..=8))
@@ -28,18 +30,93 @@ test "travel brings the inked coast to within a day of the real one" {
   expect coast_error(land, 0) > 3.0 * coast_error(land, 1000)
 }
 
-// Whether a map has its twins, is drawn to scale part of the way through, and can be made true.
+const town_radius = 15.0
+
+// Whether a road runs through a town, as it's inked or as a straight line between its ends.
+fn runs_through(road: Int, from: Point, to: Point, town: Point) -> Bool {
+  curve = ink.road_curve(road, from, to)
+  gap = distance(town, geometry.nearest_on(from, to, town))
+  if gap > town_radius + distance(curve.bend, from.mix(to, 0.5)) { return false }
+  gap < town_radius
+    or List
+      .filled_by(101, i => curve.at(F64(i) / 100.0))
+      .any(at => distance(at, town) < town_radius)
+}
+
+// The ways in which a picture would mislead her about its chart.
+fn faults(land: World, chart: Chart, towns: [Point], day_length: F64) -> List<Text> {
+  var found = List<Text>()
+  for name, at in towns {
+    if not at.is_finite() { found.push("{name} is nowhere") }
+    for other in 0..name {
+      if not chart.is_one_place(name, other) and distance(at, towns[other]) < 2.0 * town_radius {
+        found.push("{name} is on {other}")
+      }
+    }
+
+    for i, road in chart.roads {
+      if not chart.meets(i, name) and runs_through(i, towns[road.from], towns[road.to], at) {
+        found.push("{name} is on road {i}")
+      }
+    }
+  }
+
+  for i, road in chart.roads {
+    days = distance(towns[road.from], towns[road.to]) / day_length
+    if road.is_traveled() and not days.is_near(F64(land.country.ways[i].leg.days), 0.1) {
+      found.push("road {i} isn't to scale")
+    }
+  }
+
+  found
+}
+
+// A whole drawing is slow, so only the last step gets one. The others' towns are judged at a scale
+// that's smaller than any that has been seen, where they have less room.
+fn faults_in_game(land: World, played: Expedition) -> List<Text> {
+  smallest_day = 13.0
+  last = draw(land, landscape.survey(land), played.chart)
+  expect last.day_length > smallest_day
+  faults(land, played.chart, last.towns, last.day_length)
+    + charts_of(land, played).flat_map(chart => {
+      faults(land, chart, layout.spots(chart).map(at => at * smallest_day), smallest_day)
+    })
+}
+
+test "no town is drawn on another or on another's road, at any step of a game" (
+  seed: world.Seed,
+  steps: u8,
+) {
+  set_time_limit(120s)
+  land = world.generate(seed)
+  expect faults_in_game(land, wander(land, steps % 50, seed)) == []
+}
+
+test "towns have room in the games that once crowded them" {
+  set_time_limit(120s)
+  games: List<(world.Seed, List<Int>)> = [
+    // The road from Ottery to Brannock ran through Tamsk.
+    (1167, [1, 11, 13, 5, 6, 20, 19, 12]),
+    // A town was on a road before she set out.
+    (1428, []),
+    // A town is wedged, and has to be nudged.
+    (167, [5, 1, 10, 11, 21, 23, 9, 8, 4, 6]),
+    // Two towns were on one spot. The traveled roads fold over, and have to be sketched again.
+    (1737, [19, 10, 2, 17, 18, 4, 1, 12, 11, 0, 9, 8, 15, 16, 6, 21]),
+  ]
+  (seed, roads) = games[each(0..4)]
+  land = world.generate(seed)
+  expect land.replay(roads).journeys.size == roads.size
+  expect faults_in_game(land, land.replay(roads)) == []
+}
+
+// Whether a map has its twins, is drawn fairly at each step of a game, and can be made true.
 // slow/every_map.sh asks this of every map.
 fn is_sound(seed: world.Seed) -> Bool {
   land = world.generate(seed)
-  chart = wander(land, seed % 40, seed).chart
-  drawing = draw(land, landscape.survey(land), chart)
-  is_to_scale = chart.roads.all(road => {
-    days = distance(drawing.towns[road.from], drawing.towns[road.to]) / drawing.day_length
-    not road.is_traveled() or days.is_near(F64(road.believed().days), 0.1)
-  })
-
-  land.names.size == 17 and is_to_scale and wander(land, 3000).is_map_true()
+  land.names.size == 17
+    and faults_in_game(land, wander(land, seed % 40, seed)).is_empty()
+    and wander(land, 3000).is_map_true()
 }
 
 expect is_sound(1) and is_sound(9999)

@@ -1,4 +1,5 @@
 import random
+import ./chart { Chart }
 import ./expedition { Expedition }
 import ./world { World }
 
@@ -13,4 +14,16 @@ pub fn wander(land: World, steps: Int, seed: Int = 0) -> Expedition {
   }
 
   expedition
+}
+
+// Each chart that the scribe drew on an expedition, from the first to the last.
+pub fn charts_of(land: World, played: Expedition) -> List<Chart> {
+  var expedition = land.set_out()
+  var charts: List<Chart> = [expedition.chart]
+  for journey in played.journeys {
+    expect expedition.travel(journey.road)
+    if journey.is_first_time { charts.push(expedition.chart) }
+  }
+
+  charts
 }

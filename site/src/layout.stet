@@ -2,6 +2,8 @@
 //
 // The tales contradict each other, so the rumored roads are springs, which settle on a compromise.
 // The traveled roads are rods, which take their exact lengths whatever the springs want.
+import math { pi }
+import random
 import ./chart { Chart, Road }
 import ./geometry { Point, distance, point, pull }
 
@@ -18,32 +20,43 @@ pub fn spots(chart: Chart) -> List<Point> {
     }
   }
 
-  places = arrange(chart)
-  chart.places.map(place => places[place])
+  (roads, places) = between_places(chart)
+  points = make_room(arrange(chart), roads, places)
+  chart.places.map(place => points[place])
 }
 
-// Whether no roads cross, and the map is small enough in days to be drawn at a good size.
+// Whether no roads cross, and the map is small enough in days to be drawn at a good size. This
+// decides which world a number means, so a change to `arrange` can spoil players' saves. The later
+// steps of `spots` are free to change.
 pub fn is_legible(chart: Chart) -> Bool {
-  points = spots(chart)
+  arranged = arrange(chart)
+  points = chart.places.map(place => arranged[place])
   (low, high) = geometry.bounds(points)
-  high.x - low.x < 38.0
-    and high.y - low.y < 23.0
-    and not chart.roads.any(a => chart.roads.any(b => do_cross(points, a, b)))
+  high.x - low.x < 38.0 and high.y - low.y < 23.0 and crossings(points, chart.roads) == 0
+}
+
+fn crossings(points: [Point], roads: [Road]) -> Int {
+  roads.sum(a => roads.count(b => do_cross(points, a, b))) / 2
 }
 
 fn do_cross(points: [Point], a: Road, b: Road) -> Bool {
   geometry.do_cross(points[a.from], points[a.to], points[b.from], points[b.to])
 }
 
-fn arrange(chart: Chart) -> List<Point> {
+// The roads as they run between places, and the places.
+fn between_places(chart: Chart) -> (List<Road>, List<Int>) {
   roads = chart.roads.map(road => {
     Road { ..road, from: chart.places[road.from], to: chart.places[road.to] }
   })
 
-  places = Set.of(chart.places).keys()
+  (roads, Set.of(chart.places).keys())
+}
+
+fn arrange(chart: Chart) -> List<Point> {
+  (roads, places) = between_places(chart)
   var points = List.filled(chart.places.size, point(0.0, 0.0))
 
-  for _ in 0..150 { sketch(edit points, roads, places) }
+  for _ in 0..150 { sketch(edit points, roads, places, 10.0) }
 
   // Headings are rough, and don't quite agree even with true days. They hold the first map open,
   // but the more roads she has measured, the more the scribe lets the days have the last word.
@@ -59,17 +72,88 @@ fn arrange(chart: Chart) -> List<Point> {
   points
 }
 
+// The springs can pin a town on another town, or on another's road, which would show a merger or a
+// connection that isn't there. Then the scribe lets go of them, and pushes things apart. A town may
+// be wedged, so he tries again with harder and harder nudges, until the map is fit to show.
+fn make_room(arranged: [Point], roads: [Road], places: [Int]) -> List<Point> {
+  if is_fit(arranged, roads, places) { return arranged }
+
+  crowded = places.filter(place => is_crowded(arranged, roads, places, place))
+  for attempt in 0..24 {
+    points = loosened(nudged(arranged, crowded, attempt), roads, places)
+    if is_fit(points, roads, places) and crossings(points, roads) <= crossings(arranged, roads) {
+      return points
+    }
+  }
+
+  // The rods themselves may have been folded over. The real country has room, so he sketches them
+  // again with no regard for the tales, and nudges only the towns that no rod holds.
+  var afresh: List<Point> = copy arranged
+  for _ in 0..300 { sketch(edit afresh, roads, places, 1000.0) }
+  loose = places.filter(place => not roads.any(road => road.is_traveled() and ends_at(road, place)))
+  for attempt in 0..240 {
+    points = loosened(nudged(afresh, loose, attempt), roads, places)
+    if is_fit(points, roads, places) { return points }
+  }
+
+  // No chart is known to get here. A crowded map would be better than none.
+  arranged
+}
+
+// Whether every town has room, and every traveled road has its length.
+fn is_fit(points: [Point], roads: [Road], places: [Int]) -> Bool {
+  not places.any(place => is_crowded(points, roads, places, place))
+    and roads.all(road => not road.is_traveled() or has_its_days(points, road))
+}
+
+fn has_its_days(points: [Point], road: Road) -> Bool {
+  length(points, road).is_near(F64(road.believed().days), 0.09)
+}
+
+// A long road needs more room, since it's inked with a bow of up to a 25th of its length.
+fn is_crowded(points: [Point], roads: [Road], places: [Int], place: Int) -> Bool {
+  places.any(other => other != place and distance(points[place], points[other]) < 2.5)
+    or roads.any(road => {
+      not ends_at(road, place)
+        and offset(points, place, road).length() < 1.2 + length(points, road) / 25.0
+    })
+}
+
+fn nudged(start: [Point], places: [Int], attempt: Int) -> List<Point> {
+  var points: List<Point> = copy start, rng = random.new(attempt)
+  for place in places {
+    points[place] += geometry.toward(rng.float() * 2.0 * pi) * (F64(attempt % 24) * 0.3)
+  }
+
+  points
+}
+
+fn loosened(take points: List<Point>, roads: [Road], places: [Int]) -> List<Point> {
+  for _ in 0..60 {
+    spread_out(edit points, roads, places)
+    hold_traveled(edit points, roads)
+  }
+
+  for _ in 0..400 { hold_traveled(edit points, roads) }
+  points
+}
+
+fn ends_at(road: Road, place: Int) -> Bool { road.from == place or road.to == place }
+
+fn length(points: [Point], road: Road) -> F64 { distance(points[road.from], points[road.to]) }
+
 fn direction(road: Road) -> Point { geometry.toward(road.believed().heading.radians()) }
 
 // Moves each place to the average of where its roads say that it is. That gives the lengths no
-// special care, but it gets every town on the right side of its neighbors.
-fn sketch(edit points: [Point], roads: [Road], places: [Int]) {
+// special care, but it gets every town on the right side of its neighbors. A traveled road
+// counts for `trust` rumored ones.
+fn sketch(edit points: [Point], roads: [Road], places: [Int], trust: F64) {
   for place in places {
     var total = point(0.0, 0.0), weights = 0.0
     for road in roads {
-      if road.from != place and road.to != place { continue }
+      if not ends_at(road, place) { continue }
       span = direction(road) * F64(road.believed().days)
-      weight = if road.is_traveled() { 10.0 } else { 1.0 }
+      weight = if road.is_traveled() { trust } else { 1.0 }
       total += (if road.to == place { points[road.from] + span } else { points[road.to] - span })
         * weight
       weights += weight
@@ -122,7 +206,7 @@ fn spread_out(edit points: [Point], roads: [Road], places: [Int]) {
     }
 
     for road in roads {
-      if road.from != place and road.to != place { clear_road(edit points, place, road) }
+      if not ends_at(road, place) { clear_road(edit points, place, road) }
     }
   }
 }
