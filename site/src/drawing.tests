@@ -1,7 +1,7 @@
 import ./country
 import ./expedition { Expedition }
 import ./geometry { distance }
-import ./helpers { charts_of, wander }
+import ./helpers { charts_of, hunt, wander }
 import ./ink
 
 test "the whole sheet and every town fit in the picture" {
@@ -110,13 +110,15 @@ test "towns have room in the games that once crowded them" {
   expect faults_in_game(land, land.replay(roads)) == []
 }
 
-// Whether a map has its twins, is drawn fairly at each step of a game, and can be made true.
-// slow/every_map.sh asks this of every map.
+// Whether a map has its twins, is drawn fairly at each step of a game, and can be made true to
+// within half a day. slow/every_map.sh asks this of every map.
 fn is_sound(seed: world.Seed) -> Bool {
   land = world.generate(seed)
   land.names.size == 17
     and faults_in_game(land, wander(land, seed % 40, seed)).is_empty()
-    and wander(land, 3000).is_map_true()
+    and [hunt(land, seed), wander(land, 3000)].all(played => {
+      played.is_map_true() and land.days_astray(layout.spots(played.chart)) < 0.5
+    })
 }
 
 expect is_sound(1) and is_sound(9999)

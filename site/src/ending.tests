@@ -17,7 +17,7 @@ test "the game ends with the first and last maps side by side" {
     "The first map",
     "17 towns and 7 monsters. The average town is 2.8 days from its true place.",
     "The last map",
-    "14 towns and 0 monsters. The average town is 0.3 days from its true place.",
+    "14 towns and 0 monsters. The average town is 0.0 days from its true place.",
   ]
   expect tab.attribute(css(".plate-first .land"), "d") == first_coast
   expect tab.count(css(".plate-first .monster")) == 7
@@ -66,7 +66,10 @@ test "the maps can be compared at any time, without giving the real coast away" 
   ]
 
   tab.type("Replay her journeys", "2")
-  expect tab.texts(css(".plate-last h3")) == ["The map on day 15"]
+  expect tab.texts(css(".plate-last figcaption > *")) == [
+    "The map on day 15",
+    "17 towns and 7 monsters. The average town is 2.7 days from its true place.",
+  ]
   expect tab.texts(css(".plate-last .traveled .days")) == ["6", "9"]
 }
 

@@ -1,6 +1,7 @@
 import random
 import ./chart { Chart }
 import ./expedition { Expedition }
+import ./route
 import ./world { World }
 
 // Takes roads at random, and prefers those that she hasn't traveled.
@@ -11,6 +12,35 @@ pub fn wander(land: World, steps: Int, seed: Int = 0) -> Expedition {
     fresh = roads.filter(road => not expedition.chart.roads[road].is_traveled())
     road = rng.choice(fresh) else rng.choice(roads) else panic("every town has a road")
     expect expedition.travel(road)
+  }
+
+  expedition
+}
+
+// Goes for the tall tales and the twins in a random order, and stops as soon as the map is true.
+// That leaves honest roads untraveled, as a good player does.
+pub fn hunt(land: World, seed: Int) -> Expedition {
+  var rng = random.new(seed), expedition = land.set_out()
+  while not expedition.is_map_true() {
+    var plans = List<List<Int>>()
+    for i, road in expedition.chart.roads {
+      if expedition.is_tall_tale(i) and not road.is_traveled() {
+        plans.push(route.along_road(expedition.chart, expedition.here, i))
+      }
+    }
+
+    for name, known in land.names {
+      if not expedition.is_visited[name]
+          and land.names.count(other => other.town == known.town) > 1 {
+        plans.push(route.to_town(expedition.chart, expedition.here, name))
+      }
+    }
+
+    rng.shuffle(edit plans)
+    for road in plans.min_by(plan => plan.size / 2)
+        else panic("a false map has something to find") {
+      expect expedition.travel(road)
+    }
   }
 
   expedition

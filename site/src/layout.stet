@@ -21,7 +21,8 @@ pub fn spots(chart: Chart) -> List<Point> {
   }
 
   (roads, places) = between_places(chart)
-  points = make_room(arrange(chart), roads, places)
+  arranged = arrange(chart)
+  points = reconcile(arranged, roads, places) else make_room(arranged, roads, places)
   chart.places.map(place => points[place])
 }
 
@@ -72,6 +73,30 @@ fn arrange(chart: Chart) -> List<Point> {
   points
 }
 
+// Springs stop short of the truth even when nothing false is left. So the scribe tries every road
+// as a rod, and keeps that map if the tales turn out to agree.
+fn reconcile(arranged: [Point], roads: [Road], places: [Int]) -> List<Point>? {
+  var points: List<Point> = copy arranged
+  for round in 0..300 {
+    for road in roads {
+      leg = road.believed()
+      if round < 100 {
+        geometry.swing(edit points, road.from, road.to, leg.heading, 0.08)
+      }
+
+      pull(edit points, road.from, road.to, F64(leg.days), 1.0)
+    }
+  }
+
+  for _ in 0..400 { hold_traveled(edit points, roads) }
+  do_agree = roads.all(road => has_its_days(points, road) and has_its_heading(points, road))
+  if do_agree and is_fit(points, roads, places) and crossings(points, roads) == 0 {
+    points
+  } else {
+    none
+  }
+}
+
 // The springs can pin a town on another town, or on another's road, which would show a merger or a
 // connection that isn't there. Then the scribe lets go of them, and pushes things apart. A town may
 // be wedged, so he tries again with harder and harder nudges, until the map is fit to show.
@@ -108,6 +133,11 @@ fn is_fit(points: [Point], roads: [Road], places: [Int]) -> Bool {
 
 fn has_its_days(points: [Point], road: Road) -> Bool {
   length(points, road).is_near(F64(road.believed().days), 0.09)
+}
+
+// Headings are rough, so this allows 45 degrees either way.
+fn has_its_heading(points: [Point], road: Road) -> Bool {
+  (points[road.to] - points[road.from]).normalize_or_zero().dot(direction(road)) > 0.7
 }
 
 // A long road needs more room, since it's inked with a bow of up to a 25th of its length.

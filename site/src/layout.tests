@@ -1,5 +1,5 @@
 import ./chart { Leg }
-import ./helpers { wander }
+import ./helpers { hunt, wander }
 import ./world { Seed }
 
 fn drawn_days(chart: Chart) -> List<F64> {
@@ -44,6 +44,23 @@ test "a map is within half a day as soon as it's true, though honest roads are l
 
   for name, known in land.names { chart.merge(known.town, name) }
   expect land.days_astray(spots(chart)) < 0.5
+}
+
+test "any map is within half a day when a game ends" (seed: Seed, luck: u8) {
+  set_time_limit(120s)
+  land = world.generate(seed)
+  expect land.days_astray(spots(hunt(land, luck).chart)) < 0.5
+}
+
+test "the true maps that springs alone left furthest astray are within half a day" {
+  games: List<(Seed, List<Int>)> = [
+    (2897, [20, 20, 19, 10, 10, 5, 4, 21, 22, 7, 0, 2, 3, 9, 10, 6, 3, 13]),
+    (2210, [1, 2, 2, 5, 6, 11, 12, 15, 14, 10, 16, 15, 19, 20, 13, 8]),
+  ]
+  (seed, roads) = games[each(0..2)]
+  land = world.generate(seed)
+  expect land.replay(roads).is_map_true()
+  expect land.days_astray(spots(land.replay(roads).chart)) < 0.5
 }
 
 test "a chart whose roads can't help crossing isn't legible" {
