@@ -39,7 +39,12 @@ pub fn Chart.new(name_count: Size, take roads: List<Road>) -> Chart {
 
 pub fn Chart.has_name(self, name: Int) -> Bool { 0 <= name < @places.size }
 
-pub fn Chart.is_one_place(self, a: Int, b: Int) -> Bool { @places[a] == @places[b] }
+pub fn Chart.is_one_place(self, a: Int, b: Int) -> Bool {
+  require @has_name(a) and @has_name(b)
+  claim never panics
+
+  @places[a] == @places[b]
+}
 
 // Whether a road ends at the place that has this name.
 pub fn Chart.meets(self, road: Int, name: Int) -> Bool {

@@ -24,6 +24,10 @@ pub type Expedition {
     0 <= journey.road < @chart.roads.size
       and @chart.roads[journey.road].believed() == @truth.legs[journey.road]
   }
+  // No road is shown as traveled unless she has traveled it.
+  claim every i, road in @chart.roads {
+    road.is_traveled() == (any journey in @journeys { journey.road == i })
+  }
   // Two real towns are never drawn as one.
   claim every a in 0..@chart.places.size {
     every b in 0..@chart.places.size {
@@ -38,9 +42,18 @@ pub type Expedition {
     }
   }
 
+// Other modules' claims can speak of the truth, though their code can't read it.
+pub spec fn Expedition.real(self) -> Truth { @truth }
+
 pub fn Expedition.new(take truth: Truth, take roads: List<Road>, home: Int) -> Expedition {
   require 0 <= home < truth.towns.size and truth.legs.size == roads.size
   require roads.all(road => 0 <= road.from < truth.towns.size and 0 <= road.to < truth.towns.size)
+  require roads.all(road => not road.is_traveled())
+  claim result.real() == truth and result.chart.roads == roads
+  claim result.here == home and result.journeys.is_empty()
+  claim every name in 0..truth.towns.size {
+    result.chart.places[name] == name and result.is_visited[name] == (name == home)
+  }
 
   name_count = truth.towns.size
   is_visited = List.filled_by(name_count, name => name == home)
@@ -62,9 +75,38 @@ pub fn Expedition.travel(edit self, road: Int) -> Bool {
       and @chart.roads[road].traveled == @truth.legs[road]
       and @journeys.size == old @journeys.size + 1
       and @journeys[..@journeys.size - 1] == old @journeys
-      and @journeys[@journeys.size - 1].road == road
-      and @journeys[@journeys.size - 1].days == @truth.legs[road].days
   }
+
+  // The journey is written down under the names that the map showed when she set out.
+  claim if result {
+    @journeys[@journeys.size - 1] is Journey { road: taken, from, to, days, is_first_time, .. }
+      and taken == road
+      and from == before.places[old @here]
+      and to == before.places[@here]
+      and days == @truth.legs[road].days
+      and is_first_time == (every earlier in old @journeys { earlier.road != road })
+  }
+
+  // She recognizes a town just when its name is new to her and the town isn't. The map then shows
+  // it under the name that she knew, and no other place is renamed.
+  claim if result {
+    if @journeys[@journeys.size - 1].known_as is some(known) {
+      not (old @is_visited)[@here]
+        and before.has_name(known)
+        and (old @is_visited)[known]
+        and before.places[known] == known
+        and @truth.towns[known] == @truth.towns[@here]
+        and @chart.places[@here] == known
+    } else {
+      @chart.places[@here] == before.places[@here]
+        and ((old @is_visited)[@here]
+          or (every other, town in @truth.towns {
+            not ((old @is_visited)[other] and town == @truth.towns[@here])
+          }))
+    }
+  }
+
+  claim every name, place in before.places { name == @here or @chart.places[name] == place }
 
   // She learns of no other road, and has been to no other new name.
   claim every other in 0..before.roads.size {
@@ -75,10 +117,10 @@ pub fn Expedition.travel(edit self, road: Int) -> Bool {
     @is_visited[name] == (old @is_visited[name] or name == @here)
   }
 
-  // No road is added, lost or moved.
+  // No road is added, lost or moved, and no tale is rewritten.
   claim @chart.roads.size == before.roads.size
   claim every i, was in before.roads {
-    @chart.roads[i].from == was.from and @chart.roads[i].to == was.to
+    @chart.roads[i] == Road { ..was, traveled: @chart.roads[i].traveled }
   }
 
   // No place loses a road, even if it's merged.
@@ -122,7 +164,9 @@ pub fn Expedition.travel(edit self, road: Int) -> Bool {
 fn Expedition.earlier_name(self, name: Int) -> Int? {
   if @is_visited[name] { return none }
   for other in 0..@truth.towns.size {
-    if @is_visited[other] and @truth.towns[other] == @truth.towns[name] { return other }
+    if @is_visited[other] and @truth.towns[other] == @truth.towns[name] {
+      return @chart.places[other]
+    }
   }
 
   none

@@ -45,3 +45,12 @@ test "a town is only recognized once, and then goes by its first name" {
   last = after([0, 1, 2, 2, 2]).journeys[4]
   expect last.known_as is none and last.from == 2 and last.to == 0
 }
+
+test "a third name is known by the name that's on the map, and not by the second" {
+  leg = Leg { days: 4, heading: :e }
+  roads = [(3, 2), (3, 0), (3, 1)].map(((from, to)) => Road { from, to, teller: 0, rumor: leg })
+  var expedition = Expedition(Truth { towns: [0, 0, 0, 1], legs: [leg, leg, leg] }, roads, 2)
+  for road in [0, 1, 1, 2] { expect expedition.travel(road) }
+  expect expedition.journeys.map(journey => (journey.from, journey.to, journey.known_as))
+    == [(2, 3, none), (3, 0, 2), (2, 3, none), (3, 1, 2)]
+}

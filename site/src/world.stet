@@ -35,15 +35,37 @@ pub fn generate(seed: Seed) -> World {
   }
 }
 
+// Whether an expedition has this world's truth, and a chart of this world's tales.
+spec fn World.is_home_to(self, expedition: Expedition) -> Bool {
+  expedition.real().towns == @names.map(name => name.town)
+    and expedition.real().legs == @country.ways.map(way => way.leg)
+    and expedition.chart.roads.size == @roads.size
+    and (every i, road in expedition.chart.roads { Road { ..road, traveled: none } == @roads[i] })
+}
+
 pub fn World.set_out(self) -> Expedition {
+  claim @is_home_to(result) and result.chart.roads == @roads
+  claim result.here == @home and result.journeys.is_empty()
+  claim every name, place in result.chart.places {
+    place == name and result.is_visited[name] == (name == @home)
+  }
+
   truth = Truth { towns: @names.map(name => name.town), legs: @country.ways.map(way => way.leg) }
   Expedition(truth, @roads, @home)
 }
 
 // The expedition after these roads. It ends at the first that she couldn't have taken.
 pub fn World.replay(self, roads: [Int]) -> Expedition {
+  spec taken = result.journeys.size
+  claim @is_home_to(result)
+  claim taken <= roads.size and (every i, journey in result.journeys { journey.road == roads[i] })
+  claim taken == roads.size or not result.can_take(roads[taken])
+
   var expedition = @set_out()
-  for road in roads {
+  for taken_so_far, road in roads {
+    invariant expedition.journeys.size == taken_so_far
+    invariant every i, journey in expedition.journeys { journey.road == roads[i] }
+
     if not expedition.travel(road) { break }
   }
 
