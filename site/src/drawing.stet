@@ -2,7 +2,9 @@
 // Which places a road joins is always read from the chart, so no redrawing can change that.
 import ./chart { Chart }
 import ./country
+import ./expedition { Expedition }
 import ./geometry { Point, bounds, point }
+import ./ink { Curve }
 import ./landscape { Landscape, Line }
 import ./layout
 import ./margins { Margins, Monster }
@@ -86,6 +88,9 @@ pub fn Drawing.true_coasts(self, land: World, real: Landscape) -> List<Line> {
 }
 
 pub fn Drawing.mix(self, other: Drawing, share: F64) -> Drawing {
+  claim result.towns.size == @towns.size
+  claim every name, at in result.towns { identical(at, @towns[name].mix(other.towns[name], share)) }
+
   Drawing {
     towns: landscape.mix_line(@towns, other.towns, share),
     margins: @margins.mix(other.margins, share),
@@ -93,4 +98,36 @@ pub fn Drawing.mix(self, other: Drawing, share: F64) -> Drawing {
     landscape: @landscape.mix(other.landscape, share),
     day_length: @day_length + (other.day_length - @day_length) * share,
   }
+}
+
+// The line that's inked for a road.
+pub fn Drawing.curve_of(self, chart: Chart, road: Int) -> Curve {
+  claim identical(result.from, @towns[chart.roads[road].from])
+  claim identical(result.to, @towns[chart.roads[road].to])
+
+  ink.road_curve(road, @towns[chart.roads[road].from], @towns[chart.roads[road].to])
+}
+
+// At every moment of the redrawing that follows any journey, each road's line still runs between
+// the two places that it joined before. Nothing calls this, and it's here for its claim.
+pub fn keeps_roads_joined(
+  land: World,
+  real: Landscape,
+  start: Expedition,
+  taken: Int,
+  share: F64,
+) -> ProofOnly<Bool> {
+  claim result
+
+  var arrived = copy start
+  _ = arrived.travel(taken)
+  shown = draw(land, real, start.chart).mix(draw(land, real, arrived.chart), share)
+  curves = List.filled_by(arrived.chart.roads.size, road => shown.curve_of(arrived.chart, road))
+  proof_only(
+    every i,
+    was in start.chart.roads {
+      identical(curves[i].from, shown.towns[start.chart.places[was.from]])
+        and identical(curves[i].to, shown.towns[start.chart.places[was.to]])
+    },
+  )
 }

@@ -1,8 +1,6 @@
 import ./country
-import ./expedition { Expedition }
 import ./geometry { distance }
 import ./helpers { charts_of, hunt, wander }
-import ./ink
 
 test "the whole sheet and every town fit in the picture" {
   land = world.generate(each(1..=8))
@@ -28,6 +26,31 @@ test "travel brings the inked coast to within a day of the real one" {
   land = world.generate(each(1..=8))
   expect coast_error(land, 1000) < 1.0
   expect coast_error(land, 0) > 3.0 * coast_error(land, 1000)
+}
+
+// Every point of a drawing that bends with it.
+fn points_of(drawing: Drawing) -> List<Point> {
+  Landscape { graticule, coasts, rivers, peaks, trees } = drawing.landscape
+  lines = [drawing.towns, drawing.edge, peaks, trees] + graticule + coasts + rivers
+  lines.flat_map(line => line) + [drawing.margins.rose, drawing.margins.scale_bar]
+}
+
+test "a redrawing goes evenly from the old map to the new one" {
+  land = world.generate(1)
+  real = landscape.survey(land)
+  (first, last) = (draw(land, real, land.set_out().chart), draw(land, real, wander(land, 30).chart))
+  (from, to) = (points_of(first), points_of(last))
+  for share in [0.0, 0.25, 1.0] {
+    shown = first.mix(last, share)
+    expect shown.day_length.is_near(
+      first.day_length * (1.0 - share) + last.day_length * share,
+      0.001,
+    )
+    expect points_of(shown).size == from.size
+    for i, at in points_of(shown) {
+      expect distance(at, from[i] * (1.0 - share) + to[i] * share) < 0.001
+    }
+  }
 }
 
 const town_radius = 15.0

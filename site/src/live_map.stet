@@ -4,14 +4,14 @@ import ./game
 import ./geometry { Point }
 import ./ink
 import ./merchants
-import ./parchment { InkedRoad, InkedTown, Sheet, curve_of }
+import ./parchment { InkedRoad, InkedTown, Sheet }
 import ./route
 
 live chart = game.expedition.chart
 
 // Where she is on the parchment.
 live token: Point = if game.walk is some(walk) {
-  curve = curve_of(walk.road, @chart, game.shown)
+  curve = game.shown.curve_of(@chart, walk.road)
   curve.at(if walk.is_forward { walk.inked_share } else { 1.0 - walk.inked_share })
 } else {
   game.shown.towns[game.expedition.here]

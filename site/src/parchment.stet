@@ -3,7 +3,7 @@ import math { pi }
 import ./chart { Chart }
 import ./drawing { Drawing }
 import ./geometry { Point }
-import ./ink { Curve }
+import ./ink
 import ./landscape { Landscape }
 import ./sea_art { CompassRose, MonsterArt, ScaleBar }
 import ./town_art { TownArt }
@@ -67,14 +67,10 @@ fn islet(town: Point) -> List<Point> {
   )
 }
 
-pub fn curve_of(road: Int, chart: Chart, drawing: Drawing) -> Curve {
-  ink.road_curve(road, drawing.towns[chart.roads[road].from], drawing.towns[chart.roads[road].to])
-}
-
 // A road is suspect if its teller has been caught out on another.
 pub view InkedRoad(chart: Chart, index: Int, drawing: Drawing, ...g) {
   live road = chart.roads[index]
-  live curve = curve_of(index, chart, drawing)
+  live curve = drawing.curve_of(chart, index)
   live is_suspect = not @road.is_traveled() and chart.standing(@road.teller) == :exaggerates
 
   <g class="road" class.traveled={@road.is_traveled()} class.suspect={@is_suspect} ...>
