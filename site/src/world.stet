@@ -21,6 +21,19 @@ pub data World { seed: Seed, country: Country, names: List<Name>, roads: List<Ro
 // Some tales make a map that's too tangled to read. Then the merchants are asked again, and if that
 // doesn't help, it's another country.
 pub fn generate(seed: Seed) -> World {
+  claim result.seed == seed and result.roads.size == result.country.ways.size
+
+  // Each tale is of a real road, between names of the towns at its ends.
+  claim every i, road in result.roads {
+    result.names.get(road.from)?.town == result.country.ways[i].from
+      and result.names.get(road.to)?.town == result.country.ways[i].to
+  }
+
+  // A tale is either the truth or too long.
+  claim every i, road in result.roads {
+    road.rumor == result.country.ways[i].leg or road.rumor.days > result.country.ways[i].leg.days
+  }
+
   var rng = random.new(seed)
   loop {
     land = country.generate(edit rng)
@@ -92,6 +105,9 @@ fn most_central(towns: [Point]) -> Int {
 // Gives some towns a second name, under which some of their roads were reported. Returns the town
 // of each name, and the ways as they run between names.
 fn double_towns(land: Country, home: Int, edit rng: Rng) -> (List<Int>, List<Way>) {
+  require land.ways.all(way => 0 <= way.from < land.towns.size and 0 <= way.to < land.towns.size)
+  claim are_renamed(land.ways, result.1, result.0)
+
   var towns = List.filled_by(land.towns.size, town => town)
   var ways = copy land.ways
 
@@ -100,6 +116,8 @@ fn double_towns(land: Country, home: Int, edit rng: Rng) -> (List<Int>, List<Way
   rng.shuffle(edit candidates)
   candidates.sort_by(town => -min(land.ways_at(town), 4))
   for town in candidates {
+    invariant are_renamed(land.ways, ways, towns)
+
     if towns.size == land.towns.size + doubled_count { break }
     split = split_town(ways, town, towns.size, edit rng)
     if reaches_every_name(split, towns.size + 1) {
@@ -111,8 +129,20 @@ fn double_towns(land: Country, home: Int, edit rng: Rng) -> (List<Int>, List<Way
   (towns, ways)
 }
 
+// Whether `named` are the real ways, with a name of the right town at each end.
+spec fn are_renamed(real: [Way], named: [Way], towns: [Int]) -> Bool {
+  named.size == real.size
+    and (every i, way in named {
+      towns.get(way.from) == real[i].from
+        and towns.get(way.to) == real[i].to
+        and way.leg == real[i].leg
+    })
+}
+
 // Hands the ways on one side of a town over to its second name.
 fn split_town(ways: [Way], town: Int, second: Int, edit rng: Rng) -> List<Way> {
+  claim is_split(ways, result, town, second)
+
   side = rng.below(16)
   var own =
     List.filled_by(ways.size, i => i).filter(i => ways[i].from == town or ways[i].to == town)
@@ -128,10 +158,25 @@ fn split_town(ways: [Way], town: Int, second: Int, edit rng: Rng) -> List<Way> {
 
   var split: List<Way> = copy ways
   for i in own[..own.size / 2] {
-    if split[i].from == town { split[i].from = second } else { split[i].to = second }
+    invariant is_split(ways, split, town, second)
+
+    if split[i].from == town {
+      split[i].from = second
+    } else if split[i].to == town {
+      split[i].to = second
+    }
   }
 
   split
+}
+
+spec fn is_split(whole: [Way], split: [Way], town: Int, second: Int) -> Bool {
+  split.size == whole.size
+    and (every i, way in split {
+      way.leg == whole[i].leg
+        and (way.from == whole[i].from or (whole[i].from, way.from) == (town, second))
+        and (way.to == whole[i].to or (whole[i].to, way.to) == (town, second))
+    })
 }
 
 fn reaches_every_name(ways: [Way], name_count: Int) -> Bool {
@@ -148,6 +193,13 @@ fn reaches_every_name(ways: [Way], name_count: Int) -> Bool {
 
 // A merchant either exaggerates every road or none, so one journey tells her which he is.
 fn tell_tales(ways: [Way], edit rng: Rng) -> List<Road> {
+  claim result.size == ways.size
+  claim every i, road in result {
+    road.from == ways[i].from
+      and road.to == ways[i].to
+      and (road.rumor == ways[i].leg or road.rumor.days > ways[i].leg.days)
+  }
+
   liars = rng.sample(List.filled_by(Merchant.all.size, merchant => merchant), liar_count)
   var tellers = List.filled_by(ways.size, i => i % Merchant.all.size)
   rng.shuffle(edit tellers)
@@ -167,6 +219,8 @@ fn exaggerate(leg: Leg, edit rng: Rng) -> Leg {
 }
 
 fn christen(towns: [Int], edit rng: Rng) -> List<Name> {
+  claim result.size == towns.size and (every i, name in result { name.town == towns[i] })
+
   texts = rng.sample(lore.town_names(), towns.size)
   looks = rng.sample(lore.all_looks(), country.town_count)
   List.filled_by(towns.size, i => Name { text: texts[i], town: towns[i], look: looks[towns[i]] })
