@@ -79,9 +79,11 @@ view Plate(id: Literal, title: Str, stage: Expedition, shows_truth: Bool) {
   <figure class="plate-{id}">
     <svg viewBox="0 0 {drawing.width} {drawing.height}" role="img" aria-label={title}>
       <Sheet id={id} drawing={@drawn}/>
-      for index in 0..stage.chart.roads.size {
-        <InkedRoad chart={stage.chart} index={index} drawing={@drawn}/>
-      }
+      <g class="roads">
+        for index in 0..stage.chart.roads.size {
+          <InkedRoad chart={stage.chart} index={index} drawing={@drawn}/>
+        }
+      </g>
       for name in @places {
         <InkedTown land={game.land} chart={stage.chart} name={name} at={@drawn.towns[name]}/>
       }

@@ -3,12 +3,22 @@
 //
 //     Oda:    Velm-Yarrow 16 (really 8), Velm-Corvo 11 (6), Farrow-Thole 11 (7), Sarn-Ulver 14 (7)
 //     Cosimo: Farrow-Ansk 11 (7), Durazzo-Ansk 10 (6), Dunmarrow-Brannock 10 (5)
-import test_tabs { BrowserTab, css, open_tab, wait }
+import test_tabs { BrowserTab, css, open_blank_tab, open_tab, wait }
 import ./geometry { Point }
 
 // A low frame rate keeps the tests quick.
 pub fn open_game() -> BrowserTab {
   tab = open_tab("/")
+  tab.set_frame_rate(4)
+  tab
+}
+
+// Opens a game on any map, after these roads.
+pub fn open_saved(seed: Int, roads: [Int]) -> BrowserTab {
+  tab = open_blank_tab()
+  taken = roads.map(road => "{road}").join(",")
+  tab.store(:local, "expedition", "\{\"seed\":{seed},\"roads\":[{taken}]}")
+  tab.visit("/")
   tab.set_frame_rate(4)
   tab
 }
@@ -37,7 +47,10 @@ pub fn whereabouts(tab: BrowserTab) -> List<Text> { tab.texts(css(".whereabouts 
 
 // The numbers in a transform or a path, in pairs.
 pub fn points_in(tab: BrowserTab, selector: Str, attribute: Str) -> List<Point> {
-  var text = tab.attribute(css(selector), attribute) else panic("{selector} has no {attribute}")
+  points_of(tab.attribute(css(selector), attribute) else panic("{selector} has no {attribute}"))
+}
+
+pub fn points_of(take text: Text) -> List<Point> {
   for word in ["translate(", ")", "M", "Q", "L", "Z"] { text = text.replace(word, " ") }
   numbers = text.words().list().map(word => word.to_float() else panic("{word} isn't a number"))
   List.filled_by(numbers.size / 2, i => geometry.point(numbers[2 * i], numbers[2 * i + 1]))

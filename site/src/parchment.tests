@@ -1,0 +1,106 @@
+// Reads whole maps back from the page, and compares them with a plain model of the three rules. The
+// model knows only the world and the roads that she took, and shares no code with the chart.
+import test_tabs { BrowserTab, css, wait }
+import ./geometry { distance }
+import ./helpers { hunt }
+import ./page_helpers { open_saved, points_in, points_of }
+import ./world
+
+with test_tabs
+
+// The names that she has been to, in order.
+fn names_met(land: World, roads: [Int]) -> List<Int> {
+  var met: List<Int> = [land.home]
+  for road in roads.map(road => land.roads[road]) {
+    town = land.names[met[met.size - 1]].town
+    met.push(if land.names[road.from].town == town { road.to } else { road.from })
+  }
+
+  met
+}
+
+// A name that she has been to gives way to the first that she heard in its town.
+fn shown_name(land: World, roads: [Int], name: Int) -> Text {
+  met = names_met(land, roads)
+  first = met.first_where(other => land.names[other].town == land.names[name].town) else name
+  land.names[if met.has(name) { first } else { name }].text
+}
+
+fn model_links(land: World, roads: [Int]) -> List<Text> {
+  land.roads.map(road => "{shown_name(land, roads, road.from)}-{shown_name(land, roads, road.to)}")
+}
+
+// The towns that each road is drawn between, found by where its ends are in the picture.
+fn drawn_links(tab: BrowserTab, map: Str) -> List<Text> {
+  names = tab.texts(css("{map} .town .name"))
+  spots = tab.texts(css("{map} .town")).map(label => {
+    points_of(tab.attribute(css("{map} .town", text: label), "transform") else "")[0]
+  })
+
+  List.filled_by(tab.count(css("{map} .road")), road => {
+    curve = track(tab, map, road)
+    [curve[0], curve[2]]
+      .map(end => names[spots.find(end) else panic("a road ends nowhere")])
+      .join("-")
+  })
+}
+
+fn track(tab: BrowserTab, map: Str, road: Int) -> List<Point> {
+  points_in(tab, "{map} .roads > :nth-child({road + 1}) .track", "d")
+}
+
+fn expect_map(tab: BrowserTab, map: Str, land: World, roads: [Int]) {
+  shown = List.filled_by(land.names.size, name => shown_name(land, roads, name))
+  expect tab.texts(css("{map} .town .name")).sorted() == Set.of(shown).keys().sorted()
+  expect drawn_links(tab, map) == model_links(land, roads)
+  expect tab.count(css("{map} .road.traveled")) == Set.of(roads).size
+
+  labels = tab.texts(css("{map} .road .days"))
+  day = tab.attribute(css("{map} .scale-bar rect:first-child"), "width")?.to_float() else 0.0
+  for i, tale in land.roads {
+    if roads.has(i) {
+      days = land.country.ways[i].leg.days
+      curve = track(tab, map, i)
+      expect labels[i] == "{days}" and (distance(curve[0], curve[2]) / day).is_near(F64(days), 0.1)
+    } else {
+      expect labels[i] == "{tale.rumor.days}"
+    }
+  }
+}
+
+test "on any map, the roads stay on their towns before, during and after each merger" {
+  set_time_limit(120s)
+  land = world.generate(each(2, 1167, 2897, 9999))
+  journeys = hunt(land, 0).journeys
+  roads = journeys.map(journey => journey.road)
+  expect journeys.count(journey => journey.known_as is not none) == 3
+  for i, journey in journeys {
+    if journey.known_as is none { continue }
+    tab = open_saved(land.seed, roads[..i])
+    expect_map(tab, ".map", land, roads[..i])
+
+    // The second name is still on the map, and halfway to the first.
+    start = track(tab, ".map", journey.road)
+    tab.click("Travel to {land.names[journey.to].text}")
+    wait(420ms * journey.days + 1.3s)
+    midway = track(tab, ".map", journey.road)
+    expect drawn_links(tab, ".map") == model_links(land, roads[..i])
+
+    wait(1.2s)
+    expect midway != start and midway != track(tab, ".map", journey.road)
+    expect_map(tab, ".map", land, roads[..i + 1])
+    tab.close()
+  }
+}
+
+test "the two maps of the ending have every road, between the right towns and with its days" {
+  set_time_limit(120s)
+  land = world.generate(each(1, 2897))
+  roads = hunt(land, 0).journeys.map(journey => journey.road)
+  tab = open_saved(land.seed, roads)
+  expect_map(tab, ".plate-first", land, [])
+  expect_map(tab, ".plate-last", land, roads)
+
+  tab.type("Replay her journeys", "9")
+  expect_map(tab, ".plate-last", land, roads[..9])
+}
