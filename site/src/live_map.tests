@@ -1,6 +1,6 @@
-import test_tabs { css, open_blank_tab, wait }
+import test_tabs { BrowserTab, css, open_blank_tab, wait }
 import ./geometry { distance }
-import ./page_helpers { open_game, points_in, tallies, town_at, whereabouts }
+import ./page_helpers { open_game, points_in, tallies, town_at, visit, whereabouts }
 
 with test_tabs
 
@@ -106,6 +106,44 @@ test "on an exaggerated road, her pin has gone only as far as her days would tak
   wait(2.1s)
   pin = points_in(tab, ".token", "transform")[0]
   expect (distance(velm, pin) / distance(velm, yarrow)).is_near(5.0 / 16.0, 0.05)
+}
+
+// How much of the way from one town to another her pin has gone.
+fn pin_share(tab: BrowserTab, from: Str, to: Str) -> F64 {
+  pin = points_in(tab, ".token", "transform")[0]
+  distance(town_at(tab, from), pin) / distance(town_at(tab, from), town_at(tab, to))
+}
+
+test "on the way back along a caught tall tale, her pin goes by the true days" {
+  tab = open_game()
+  visit(tab, ["Yarrow"])
+  tab.click("Travel to Velm")
+
+  // The eight days take 1.04 s.
+  wait(0.8s)
+  expect pin_share(tab, "Yarrow", "Velm").is_near(0.8 / 1.04, 0.05)
+}
+
+test "her pin starts from a merged town, on a road that was told under its other name" {
+  tab = open_game()
+  visit(tab, ["Farrow", "Korda", "Farrow", "Velm", "Kessock"])
+  tab.click("Travel to Brannock")
+  wait(0.55s)
+  expect 0.0 < pin_share(tab, "Korda", "Brannock") < 0.3
+}
+
+test "a redrawing takes a town steadily from its old spot to its new one" {
+  tab = open_game()
+  start = town_at(tab, "Yarrow")
+  tab.click("Travel to Yarrow")
+  wait(3.5s)
+  var moved = List<F64>()
+  for _ in 0..5 {
+    moved.push(distance(start, town_at(tab, "Yarrow")))
+    wait(0.5s)
+  }
+
+  expect moved == moved.sorted() and moved[0] == 0.0 and 0.0 < moved[1] < moved[2] < moved[4]
 }
 
 test "each town is drawn with its own roofs, and each road's arrow points away from her" {

@@ -3,6 +3,7 @@
 import test_tabs { BrowserTab, css, wait }
 import ./geometry { distance }
 import ./helpers { hunt }
+import ./lore { Merchant }
 import ./page_helpers { open_saved, points_in, points_of }
 import ./world
 
@@ -103,4 +104,22 @@ test "the two maps of the ending have every road, between the right towns and wi
 
   tab.type("Replay her journeys", "9")
   expect_map(tab, ".plate-last", land, roads[..9])
+}
+
+test "the reckoning has each traveled road once, under the names that she knew at the time" {
+  set_time_limit(120s)
+  land = world.generate(2897)
+  roads = hunt(land, 0).journeys.map(journey => journey.road)
+  met = names_met(land, roads)
+  var rows = List<Text>()
+  for i, road in roads {
+    if roads[..i].has(road) { continue }
+    trip = met[i..i + 2].map(name => shown_name(land, roads[..i], name)).join(" to ")
+    (rumored, traveled) = (land.roads[road].rumor.days, land.country.ways[road].leg.days)
+    teller = Merchant.all[land.roads[road].teller].title
+    rows.push("{trip}, {teller}, {rumored}, {traveled}, {rumored - traveled}")
+  }
+
+  cells = open_saved(land.seed, roads).texts(css(".ledger tbody td"))
+  expect cells.chunks(5).map(row => row.join(", ")).sorted() == rows.sorted()
 }
