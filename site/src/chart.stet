@@ -81,6 +81,8 @@ pub fn Chart.standing(self, teller: Int) -> Standing {
   // Nobody is accused unless she has traveled one of his roads, and found it other than he said.
   claim (result == :exaggerates)
     == (any road in @roads { road.teller == teller and road.believed() != road.rumor })
+  claim (result == :untried)
+    == (every road in @roads { road.teller != teller or road.traveled is none })
 
   if @roads.any(road => road.teller == teller and road.believed() != road.rumor) {
     return :exaggerates

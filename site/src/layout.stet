@@ -21,16 +21,33 @@ pub fn spots(chart: Chart) -> List<Point> {
   }
 
   (roads, places) = between_places(chart)
-  arranged = arrange(chart)
-  points = reconcile(arranged, roads, places) else make_room(arranged, roads, places)
+  points = lay_out(chart.places.size, roads, places)
   chart.places.map(place => points[place])
+}
+
+// What was said of a road has no say in where any town goes, once she has traveled it.
+pub proof fn ignores_outranked_rumors(a: Chart, b: Chart) {
+  require a.places == b.places and a.roads.size == b.roads.size
+  require every i, road in a.roads {
+    b.roads[i] == if road.is_traveled() { Road { ..road, rumor: b.roads[i].rumor } } else { road }
+  }
+
+  claim if spots(a) returns these {
+    if spots(b) returns those { identical(these, those) }
+  }
+}
+
+fn lay_out(name_count: Size, roads: [Road], places: [Int]) -> List<Point> {
+  arranged = arrange(name_count, roads, places)
+  reconcile(arranged, roads, places) else make_room(arranged, roads, places)
 }
 
 // Whether no roads cross, and the map is small enough in days to be drawn at a good size. This
 // decides which world a number means, so a change to `arrange` can spoil players' saves. The later
 // steps of `spots` are free to change.
 pub fn is_legible(chart: Chart) -> Bool {
-  arranged = arrange(chart)
+  (roads, places) = between_places(chart)
+  arranged = arrange(chart.places.size, roads, places)
   points = chart.places.map(place => arranged[place])
   (low, high) = geometry.bounds(points)
   high.x - low.x < 38.0 and high.y - low.y < 23.0 and crossings(points, chart.roads) == 0
@@ -44,18 +61,22 @@ fn do_cross(points: [Point], a: Road, b: Road) -> Bool {
   geometry.do_cross(points[a.from], points[a.to], points[b.from], points[b.to])
 }
 
-// The roads as they run between places, and the places.
+// The roads as they run between places, and the places. A rumor that's outranked is dropped here.
 fn between_places(chart: Chart) -> (List<Road>, List<Int>) {
   roads = chart.roads.map(road => {
-    Road { ..road, from: chart.places[road.from], to: chart.places[road.to] }
+    Road {
+      ..road,
+      from: chart.places[road.from],
+      to: chart.places[road.to],
+      rumor: road.believed(),
+    }
   })
 
   (roads, Set.of(chart.places).keys())
 }
 
-fn arrange(chart: Chart) -> List<Point> {
-  (roads, places) = between_places(chart)
-  var points = List.filled(chart.places.size, point(0.0, 0.0))
+fn arrange(name_count: Size, roads: [Road], places: [Int]) -> List<Point> {
+  var points = List.filled(name_count, point(0.0, 0.0))
 
   for _ in 0..150 { sketch(edit points, roads, places, 10.0) }
 

@@ -20,6 +20,14 @@ test "rumors bend to a traveled road, and it doesn't bend to them" {
   expect drawn_days(chart)[0].is_near(5.0, 0.001) and drawn_days(chart)[1] > 6.0
 }
 
+test "however wild the tale of a traveled road was, the map is the same" (tale: Leg) {
+  land = world.generate(1)
+  chart = land.replay([10]).chart
+  var retold = copy chart.roads
+  retold[10].rumor = tale
+  expect spots(Chart(land.names.size, retold)) == spots(chart)
+}
+
 test "every traveled road is drawn to its true length" (seed: Seed, steps: u8) {
   land = world.generate(seed)
   chart = wander(land, steps % 50, seed).chart
