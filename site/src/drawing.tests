@@ -133,14 +133,25 @@ test "towns have room in the games that once crowded them" {
   expect faults_in_game(land, land.replay(roads)) == []
 }
 
+fn has_crossing(chart: Chart) -> Bool {
+  towns = layout.spots(chart)
+  chart.roads.any(a => {
+    chart.roads.any(b => geometry.do_cross(towns[a.from], towns[a.to], towns[b.from], towns[b.to]))
+  })
+}
+
 // Whether a map has its twins, is drawn fairly at each step of a game, and can be made true to
-// within half a day. slow/every_map.sh asks this of every map.
+// within half a day, with no roads crossed at the start or the end. slow/every_map.sh asks this of
+// every map.
 fn is_sound(seed: world.Seed) -> Bool {
   land = world.generate(seed)
   land.names.size == 17
+    and not has_crossing(land.set_out().chart)
     and faults_in_game(land, wander(land, seed % 40, seed)).is_empty()
     and [hunt(land, seed), wander(land, 3000)].all(played => {
-      played.is_map_true() and land.days_astray(layout.spots(played.chart)) < 0.5
+      played.is_map_true()
+        and not has_crossing(played.chart)
+        and land.days_astray(layout.spots(played.chart)) < 0.5
     })
 }
 

@@ -71,6 +71,14 @@ test "the true maps that springs alone left furthest astray are within half a da
   expect land.days_astray(spots(land.replay(roads).chart)) < 0.5
 }
 
+test "the later steps add no crossing, where their first try would" {
+  games: List<(Seed, List<Int>)> = [(1998, []), (1100, [12, 6])]
+  (seed, taken) = games[each(0..2)]
+  chart = world.generate(seed).replay(taken).chart
+  (roads, places) = between_places(chart)
+  expect crossings(spots(chart), roads) <= crossings(arrange(17, roads, places), roads)
+}
+
 test "a chart whose roads can't help crossing isn't legible" {
   var roads = List<Road>()
   for to in 0..5 {
