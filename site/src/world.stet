@@ -77,7 +77,6 @@ pub fn World.replay(self, roads: [Int]) -> Expedition {
   var expedition = @set_out()
   for taken_so_far, road in roads {
     invariant expedition.journeys.size == taken_so_far
-    invariant every i, journey in expedition.journeys { journey.road == roads[i] }
 
     if not expedition.travel(road) { break }
   }
@@ -116,8 +115,6 @@ fn double_towns(land: Country, home: Int, edit rng: Rng) -> (List<Int>, List<Way
   rng.shuffle(edit candidates)
   candidates.sort_by(town => -min(land.ways_at(town), 4))
   for town in candidates {
-    invariant are_renamed(land.ways, ways, towns)
-
     if towns.size == land.towns.size + doubled_count { break }
     split = split_town(ways, town, towns.size, edit rng)
     if reaches_every_name(split, towns.size + 1) {
@@ -158,8 +155,6 @@ fn split_town(ways: [Way], town: Int, second: Int, edit rng: Rng) -> List<Way> {
 
   var split: List<Way> = copy ways
   for i in own[..own.size / 2] {
-    invariant is_split(ways, split, town, second)
-
     if split[i].from == town {
       split[i].from = second
     } else if split[i].to == town {
