@@ -61,6 +61,12 @@ pub fn Expedition.new(take truth: Truth, take roads: List<Road>, home: Int) -> E
 }
 
 pub fn Expedition.can_take(self, road: Int) -> Bool {
+  // This spells out `meets`, which the other claims share with the code.
+  spec places = @chart.places
+  claim result
+    == (@chart.roads.get(road) is some(way)
+      and (places[way.from] == places[@here] or places[way.to] == places[@here]))
+
   0 <= road < @chart.roads.size and @chart.meets(road, @here)
 }
 
