@@ -1,6 +1,6 @@
 import test_tabs { BrowserTab, css, open_blank_tab, wait }
 import ./geometry { distance }
-import ./page_helpers { open_game, points_in, tallies, town_at, visit, whereabouts }
+import ./page_helpers { open_game, open_saved, points_in, tallies, town_at, visit, whereabouts }
 
 with test_tabs
 
@@ -154,4 +154,24 @@ test "each town is drawn with its own roofs, and each road's arrow points away f
 
   // The road to Kessock was told from Kessock, as running east.
   expect tab.attribute(css(".roads-out li:first-child path"), "transform") == "rotate(270.0)"
+}
+
+test "a town that's chosen on an exaggerated road is reached by that road's true days" {
+  tab = open_game()
+  tab.click("Travel to Yarrow")
+  wait(1s)
+  tab.click("Travel to Farrow")
+  wait(20s)
+
+  // Back through Velm is 8 and 7 days. Round by Jorvale is 22, which only beats the rumor.
+  expect whereabouts(tab)[0] == "Farrow" and tallies(tab)[0] == "23"
+}
+
+test "she stops at the town that was chosen, though she comes to it under another name" {
+  tab = open_saved(1, [20, 17, 2])
+  tab.click("Travel to Ulver")
+  wait(1s)
+  tab.click("Travel to Corvo")
+  wait(20s)
+  expect whereabouts(tab)[0] == "Corvo" and tallies(tab) == ["24", "2 of 7", "1 of 3"]
 }
