@@ -1,5 +1,6 @@
 import test_tabs { BrowserTab, css, open_blank_tab, wait }
-import ./page_helpers { open_game, tallies, town_at, visit, whereabouts }
+import ./helpers { hunt, slow_days }
+import ./page_helpers { open_game, open_saved, tallies, town_at, visit, whereabouts }
 
 with test_tabs
 
@@ -94,4 +95,46 @@ test "with reduced motion, a journey is over in a moment" {
   tab.click("Travel to Yarrow")
   wait(1s)
   expect tallies(tab) == ["8", "1 of 7", "0 of 3"] and tab.count(css(".monster")) == 6
+}
+
+// She sets out on a journey that will catch a tall tale or merge two twins. On the way, she's sent
+// to the town that this news will bring nearest.
+test "after any news, she goes on by the quickest way that the redrawn map has" (
+  seed: Seed,
+  luck: u8,
+) {
+  set_time_limit(120s)
+  realm = world.generate(seed)
+  roads = hunt(realm, luck).journeys.map(journey => journey.road)
+  surprises = List.filled_by(roads.size, i => i).filter(i => {
+    (before, after) = (realm.replay(roads[..i]), realm.replay(roads[..i + 1]))
+    before.tall_tales() != after.tall_tales() or before.doubled_towns() != after.doubled_towns()
+  })
+
+  taken = surprises[luck % surprises.size]
+  before = realm.replay(roads[..taken])
+  var traveler = realm.replay(roads[..taken + 1])
+  stop = traveler.here
+  (expected, learned) = (slow_days(before.chart, stop), slow_days(traveler.chart, stop))
+
+  // A neighbor is reached by its own road, whether or not that's quickest.
+  far_towns = Set.of(before.chart.places).keys().filter(town => {
+    not before.chart.roads_at(stop).any(road => before.chart.meets(road, town))
+  })
+
+  town = far_towns.max_by(far => expected[far] - learned[far]) else panic("some town is far")
+  tab = open_saved(seed, roads[..taken])
+  tab.press_in("Travel to {realm.names[before.chart.places[stop]].text}", "enter")
+  tab.press_in("Travel to {realm.names[town].text}", "enter")
+  wait(60s)
+
+  stored = json.decode<Saved>(tab.stored(:local, "expedition") else "")
+  expect stored.roads[..taken + 1] == roads[..taken + 1]
+  for road in stored.roads[taken + 1..] {
+    left = slow_days(traveler.chart, town)
+    (from, days) = (traveler.here, traveler.chart.roads[road].believed().days)
+    expect traveler.travel(road) and left[from] == days + left[traveler.here]
+  }
+
+  expect traveler.chart.is_one_place(traveler.here, town) or traveler.is_map_true()
 }

@@ -57,3 +57,17 @@ pub fn charts_of(land: World, played: Expedition) -> List<Chart> {
 
   charts
 }
+
+// The fewest days from one name to each of the others, by trying every road until nothing improves.
+pub fn slow_days(chart: Chart, from: Int) -> List<Int> {
+  var days = chart.places.map(place => if place == chart.places[from] { 0 } else { 9999 })
+  for _ in 0..days.size {
+    for road in chart.roads {
+      (a, b) = (chart.places[road.from], chart.places[road.to])
+      days[a] = min(days[a], days[b] + road.believed().days)
+      days[b] = min(days[b], days[a] + road.believed().days)
+    }
+  }
+
+  chart.places.map(place => days[place])
+}

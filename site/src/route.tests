@@ -1,19 +1,5 @@
-import ./helpers { wander }
+import ./helpers { slow_days, wander }
 import ./world
-
-// The fewest days from one name to each of the others, by trying every road until nothing improves.
-fn slow_days(chart: Chart, from: Int) -> List<Int> {
-  var days = chart.places.map(place => if place == chart.places[from] { 0 } else { 9999 })
-  for _ in 0..days.size {
-    for road in chart.roads {
-      (a, b) = (chart.places[road.from], chart.places[road.to])
-      days[a] = min(days[a], days[b] + road.believed().days)
-      days[b] = min(days[b], days[a] + road.believed().days)
-    }
-  }
-
-  chart.places.map(place => days[place])
-}
 
 test "a route can be followed to its town, and none is quicker unless that's a neighbor" {
   start = wander(world.generate(each(1..=4)), each(0, 15))
