@@ -3,6 +3,7 @@ import json { Json }
 import storage
 import ./drawing { Drawing }
 import ./landscape
+import ./route { Goal }
 import ./world { Seed }
 
 const walking_ms_a_day = 420.0
@@ -50,31 +51,43 @@ pub live next_stop = if @walk is some(walk) and @is_walking {
   @expedition.here
 }
 
-// The roads that she'll take from her next stop.
-pub var plan: List<Int> = []
+var goal: Goal? = none
 
-pub fn follow(take roads: List<Int>) {
-  @plan = roads
+// The roads that she'll take from her next stop. They're never stored, since any journey can open a
+// quicker way, or show that she's already there.
+pub live plan: List<Int> = if @goal is some(goal) {
+  route.roads_to(@expedition.chart, @next_stop, goal)
+} else {
+  []
+}
+
+pub fn head_for(wanted: Goal) {
+  @goal = wanted
   travel()
 }
+
+// She still finishes the road that she's on.
+pub fn halt() { @goal = none }
 
 action travel() {
   skip if running
 
-  while @plan.first() is some(road) and @expedition.can_take(road) {
+  while copy @plan.first() is some(road) {
+    if @goal == some(:road(road)) { halt() }
     was_true = @expedition.is_map_true()
-    await walk_along(@plan.remove(0))
+    await walk_along(road)
     await arrive()
+    @walk = none
     if @expedition.is_map_true() and not was_true { finish() }
   }
 
-  @walk = none
+  halt()
 }
 
 pub var is_comparing = @expedition.is_map_true()
 
 pub fn compare() {
-  @plan = []
+  halt()
   @is_comparing = true
 }
 
@@ -87,7 +100,7 @@ pub fn return_to_road() {
 action finish() {
   skip if running
 
-  @plan = []
+  halt()
   await sleep(1.5s)
   compare()
 }
@@ -109,7 +122,7 @@ fn arrive() {
   road = ended.road
   before = copy @latest
   is_news = not @expedition.chart.roads[road].is_traveled()
-  _ = @expedition.travel(road)
+  if not @expedition.travel(road) { panic("a plan starts where she is") }
   save()
   if not is_news { return }
 
@@ -158,7 +171,7 @@ fn catch_up() { resume(copy @saved.value) }
 fn resume(game: Saved) {
   travel.stop()
   return_to_road()
-  (@plan, @walk, @earlier) = ([], none, none)
+  (@goal, @walk, @earlier) = (none, none, none)
   if game.seed != @land.seed { @land = world.generate(game.seed) }
   @expedition = @land.replay(game.roads)
 }

@@ -99,19 +99,17 @@ test "with reduced motion, a journey is over in a moment" {
 
 // She sets out on a journey that will catch a tall tale or merge two twins. On the way, she's sent
 // to the town that this news will bring nearest.
-test "after any news, she goes on by the quickest way that the redrawn map has" (
-  seed: Seed,
-  luck: u8,
-) {
+test "after any news, she goes on by the quickest way that the redrawn map has" {
   set_time_limit(120s)
+  seed: Seed = each(2, 53, 1288, 9999)
+  is_merger = each(false, true)
   realm = world.generate(seed)
-  roads = hunt(realm, luck).journeys.map(journey => journey.road)
-  surprises = List.filled_by(roads.size, i => i).filter(i => {
-    (before, after) = (realm.replay(roads[..i]), realm.replay(roads[..i + 1]))
-    before.tall_tales() != after.tall_tales() or before.doubled_towns() != after.doubled_towns()
-  })
+  roads = hunt(realm, seed).journeys.map(journey => journey.road)
+  taken = List.filled_by(roads.size, i => i).first_where(i => {
+    after = realm.replay(roads[..i + 1])
+    (if is_merger { after.doubled_towns() } else { after.tall_tales() }).found == 1
+  }) else panic("a whole game has both kinds of news")
 
-  taken = surprises[luck % surprises.size]
   before = realm.replay(roads[..taken])
   var traveler = realm.replay(roads[..taken + 1])
   stop = traveler.here

@@ -25,14 +25,14 @@ pub fn hunt(land: World, seed: Int) -> Expedition {
     var plans = List<List<Int>>()
     for i, road in expedition.chart.roads {
       if expedition.is_tall_tale(i) and not road.is_traveled() {
-        plans.push(route.along_road(expedition.chart, expedition.here, i))
+        plans.push(route.roads_to(expedition.chart, expedition.here, :road(i)))
       }
     }
 
     for name, known in land.names {
       if not expedition.is_visited[name]
           and land.names.count(other => other.town == known.town) > 1 {
-        plans.push(route.to_town(expedition.chart, expedition.here, name))
+        plans.push(route.roads_to(expedition.chart, expedition.here, :town(name)))
       }
     }
 

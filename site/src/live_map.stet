@@ -5,7 +5,7 @@ import ./geometry { Point }
 import ./ink
 import ./merchants
 import ./parchment { InkedRoad, InkedTown, Sheet }
-import ./route
+import ./route { Goal }
 
 live chart = game.expedition.chart
 
@@ -22,19 +22,12 @@ fn is_inked(name: Int) -> Bool {
   @chart.places[name] == name or (game.is_redrawing and game.expedition.journeys.last()?.to == name)
 }
 
-type Goal = town(Int) | road(Int)
+fn aim(chosen: Goal) -> Goal { route.aim(@chart, game.next_stop, chosen) }
 
-fn roads_to(goal: Goal) -> List<Int> {
-  match goal {
-    :town(name) => route.to_town(@chart, game.next_stop, name)
-    :road(road) => route.along_road(@chart, game.next_stop, road)
-  }
-}
-
-fn go(goal: Goal) {
+fn go(chosen: Goal) {
   // A second click on the road that she's on doesn't send her back along it.
-  is_under_way = game.is_walking and game.walk is some(walk) and goal == :road(walk.road)
-  game.follow(if is_under_way { [] } else { roads_to(goal) })
+  is_under_way = game.is_walking and game.walk is some(walk) and chosen == :road(walk.road)
+  if is_under_way { game.halt() } else { game.head_for(aim(chosen)) }
 }
 
 // A road or a town, which she can be sent to. A click ends the preview of the way there.
@@ -70,7 +63,7 @@ pub view LiveMap() {
   // The map traces her plan, or else the way to whatever is under the pointer.
   var hovered: Goal? = none
   live traced = if @hovered is some(goal) and game.plan.is_empty() {
-    roads_to(goal)
+    route.roads_to(@chart, game.next_stop, aim(goal))
   } else {
     game.plan
   }

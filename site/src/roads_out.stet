@@ -30,9 +30,7 @@ pub view Whereabouts() {
       <p>"The town of the {game.land.names[game.expedition.here].look.words()}"</p>
     }
     if not game.plan.is_empty() {
-      <button class="small stop" on.click={game.follow([])}>
-        "Stop at {name_of(game.next_stop)}"
-      </button>
+      <button class="small stop" on.click={game.halt()}>"Stop at {name_of(game.next_stop)}"</button>
     }
   </div>
 }
@@ -52,7 +50,7 @@ view RoadButton(road: Int) {
   <button
     class="plain"
     aria-disabled={game.is_walking}
-    on.click={if not game.is_walking { game.follow([road]) }}
+    on.click={if not game.is_walking { game.head_for(:road(road)) }}
   >
     <svg viewBox="-10 -10 20 20" role="img" aria-label="{@heading.words}:">
       <path
