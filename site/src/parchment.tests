@@ -123,3 +123,21 @@ test "the reckoning has each traveled road once, under the names that she knew a
   cells = open_saved(land.seed, roads).texts(css(".ledger tbody td"))
   expect cells.chunks(5).map(row => row.join(", ")).sorted() == rows.sorted()
 }
+
+test "a rumor's days don't cover those of a traveled road that it crosses" {
+  tab = open_saved(285, [22, 22, 4, 17, 18, 10, 9, 16, 15, 0, 5, 6, 3, 20, 23])
+  discs =
+    [15, 21].map(road => points_in(tab, ".roads > :nth-child({road + 1}) .days", "transform")[0])
+
+  // Each disc is 19 across.
+  expect distance(discs[0], discs[1]) >= 19.0
+}
+
+test "a short road's days aren't hidden under a long name" {
+  set_time_limit(120s)
+  tab = open_saved(105, [])
+  name = tab.bounding_box(css(".town .name", text: "Dunmarrow"))
+  disc = tab.bounding_box(css(".roads > :nth-child(10) .days circle"))
+  (x, y) = (disc.x + disc.width / 2.0, disc.y + disc.height / 2.0)
+  expect not (name.x < x < name.x + name.width and name.y < y < name.y + name.height)
+}
