@@ -108,6 +108,9 @@ pub fn Drawing.curve_of(self, chart: Chart, road: Int) -> Curve {
   ink.road_curve(road, @towns[chart.roads[road].from], @towns[chart.roads[road].to])
 }
 
+// Where a road's days are written.
+pub fn Drawing.days_at(self, chart: Chart, road: Int) -> Point { @curve_of(chart, road).at(0.5) }
+
 // At every moment of the redrawing that follows any journey, each road's line still runs between
 // the two places that it joined before. Nothing calls this, and it's here for its claim.
 pub fn keeps_roads_joined(

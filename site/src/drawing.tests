@@ -94,6 +94,39 @@ fn faults(land: World, chart: Chart, towns: [Point], day_length: F64) -> List<Te
   found
 }
 
+// The roads whose days can't be read. Each number is in a disc of this radius, and the towns are
+// drawn over the discs, with their names below them.
+const disc_radius = 9.5
+
+fn unreadable_days(land: World, chart: Chart, drawing: Drawing) -> List<Text> {
+  discs = List.filled_by(chart.roads.size, road => drawing.days_at(chart, road))
+  var found = List<Text>()
+  for road, disc in discs {
+    for other in 0..road {
+      if distance(disc, discs[other]) < 2.0 * disc_radius {
+        found.push("road {road}'s days are on road {other}'s")
+      }
+    }
+
+    for name, place in chart.places {
+      step = disc - drawing.towns[name]
+      (letter_width, top, baseline) = if name == place {
+        (7.5, 8.0, 19.0)
+      } else {
+        (5.5, 23.0, 31.0)
+      }
+
+      letters = F64(land.names[name].text.size + (if name == place { 0 } else { "or ".size }))
+      is_lettered = step.x.abs() < letters * letter_width / 2.0 and top < step.y < baseline
+      if is_lettered or step.length() < town_radius {
+        found.push("road {road}'s days are under {name}")
+      }
+    }
+  }
+
+  found
+}
+
 // A whole drawing is slow, so only the last step gets one. The others' towns are judged at a scale
 // that's smaller than any that has been seen, where they have less room.
 fn faults_in_game(land: World, played: Expedition) -> List<Text> {
@@ -101,6 +134,7 @@ fn faults_in_game(land: World, played: Expedition) -> List<Text> {
   last = draw(land, landscape.survey(land), played.chart)
   expect last.day_length > smallest_day
   faults(land, played.chart, last.towns, last.day_length)
+    + unreadable_days(land, played.chart, last)
     + charts_of(land, played).flat_map(chart => {
       faults(land, chart, layout.spots(chart).map(at => at * smallest_day), smallest_day)
     })
@@ -131,6 +165,15 @@ test "towns have room in the games that once crowded them" {
   land = world.generate(seed)
   expect land.replay(roads).journeys.size == roads.size
   expect faults_in_game(land, land.replay(roads)) == []
+}
+
+test "every road's days can be read, at each step of a game" {
+  set_time_limit(120s)
+  land = world.generate(each(15, 33, 67, 78, 105, 225, 228))
+  real = landscape.survey(land)
+  for chart in charts_of(land, hunt(land, land.seed)) {
+    expect unreadable_days(land, chart, draw(land, real, chart)) == []
+  }
 }
 
 fn has_crossing(chart: Chart) -> Bool {

@@ -76,7 +76,7 @@ pub view InkedRoad(chart: Chart, index: Int, drawing: Drawing, ...g) {
   <g class="road" class.traveled={@road.is_traveled()} class.suspect={@is_suspect} ...>
     <path class="glow" d={@curve.path()}/>
     <path class="track" d={@curve.path()}/>
-    <g class="days" transform={ink.translate(@curve.at(0.5))}>
+    <g class="days" transform={ink.translate(drawing.days_at(chart, index))}>
       <circle r="9.5"/>
       <text y="4.5">"{@road.believed().days}"</text>
     </g>
