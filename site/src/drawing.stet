@@ -7,6 +7,7 @@ import ./geometry { Point, bounds, point }
 import ./ink { Curve }
 import ./landscape { Landscape, Line }
 import ./layout
+import ./lettering
 import ./margins { Margins, Monster }
 import ./warp { Pin }
 import ./world { World }
@@ -19,7 +20,8 @@ const sea_margin = 50.0
 const most_pucker = 36.0
 
 pub data Drawing {
-  towns: List<Point>,  // There's a spot for each name.
+  towns: List<Point>,        // There's a spot for each name.
+  days_shifts: List<Point>,  // Each road's days are written this far from its middle.
   landscape: Landscape,
   margins: Margins,
   edge: Line,  // This is the outline of the sheet.
@@ -46,7 +48,14 @@ pub fn draw(land: World, real: Landscape, chart: Chart) -> Drawing {
   })
 
   extras = margins.arrange(point(width, height), framed.coasts, towns, chart, monsters)
-  Drawing { towns, landscape: framed, margins: extras, edge: pucker(pins), day_length: scale }
+  Drawing {
+    towns,
+    days_shifts: lettering.shifts(land, chart, towns),
+    landscape: framed,
+    margins: extras,
+    edge: pucker(pins),
+    day_length: scale,
+  }
 }
 
 // The pins go along the roads and not in the towns, since a doubled town is in two places at once.
@@ -93,6 +102,7 @@ pub fn Drawing.mix(self, other: Drawing, share: F64) -> Drawing {
 
   Drawing {
     towns: landscape.mix_line(@towns, other.towns, share),
+    days_shifts: landscape.mix_line(@days_shifts, other.days_shifts, share),
     margins: @margins.mix(other.margins, share),
     edge: landscape.mix_line(@edge, other.edge, share),
     landscape: @landscape.mix(other.landscape, share),
@@ -109,7 +119,9 @@ pub fn Drawing.curve_of(self, chart: Chart, road: Int) -> Curve {
 }
 
 // Where a road's days are written.
-pub fn Drawing.days_at(self, chart: Chart, road: Int) -> Point { @curve_of(chart, road).at(0.5) }
+pub fn Drawing.days_at(self, chart: Chart, road: Int) -> Point {
+  @curve_of(chart, road).at(0.5) + @days_shifts[road]
+}
 
 // At every moment of the redrawing that follows any journey, each road's line still runs between
 // the two places that it joined before. Nothing calls this, and it's here for its claim.

@@ -31,7 +31,8 @@ test "travel brings the inked coast to within a day of the real one" {
 // Every point of a drawing that bends with it.
 fn points_of(drawing: Drawing) -> List<Point> {
   Landscape { graticule, coasts, rivers, peaks, trees } = drawing.landscape
-  lines = [drawing.towns, drawing.edge, peaks, trees] + graticule + coasts + rivers
+  lines =
+    [drawing.towns, drawing.days_shifts, drawing.edge, peaks, trees] + graticule + coasts + rivers
   lines.flat_map(line => line) + [drawing.margins.rose, drawing.margins.scale_bar]
 }
 
@@ -122,6 +123,12 @@ fn unreadable_days(land: World, chart: Chart, drawing: Drawing) -> List<Text> {
         found.push("road {road}'s days are under {name}")
       }
     }
+
+    curve = drawing.curve_of(chart, road)
+    along = List.filled_by(101, i => curve.at(F64(i) / 100.0))
+    if along.all(at => distance(at, disc) > 2.5 * disc_radius) {
+      found.push("road {road}'s days are adrift")
+    }
   }
 
   found
@@ -169,7 +176,7 @@ test "towns have room in the games that once crowded them" {
 
 test "every road's days can be read, at each step of a game" {
   set_time_limit(120s)
-  land = world.generate(each(15, 33, 67, 78, 105, 225, 228))
+  land = world.generate(each(15, 33, 67, 78, 105, 225, 228, 439))
   real = landscape.survey(land)
   for chart in charts_of(land, hunt(land, land.seed)) {
     expect unreadable_days(land, chart, draw(land, real, chart)) == []
