@@ -89,3 +89,10 @@ test "a chart whose roads can't help crossing isn't legible" {
 
   expect not is_legible(Chart(5, roads)) and is_legible(Chart(2, [roads[0]]))
 }
+
+test "a road that she walked north isn't drawn running south" {
+  // She went from Pell to Norrow, against the way that the road was told.
+  chart = world.generate(53).replay([15, 17, 13, 1, 21]).chart
+  (road, points) = (chart.roads[17], spots(chart))
+  expect road.believed().heading == :sse and points[road.from].y < points[road.to].y
+}
