@@ -90,6 +90,11 @@ fn faults(land: World, chart: Chart, towns: [Point], day_length: F64) -> List<Te
     if road.is_traveled() and not days.is_near(F64(land.country.ways[i].leg.days), 0.1) {
       found.push("road {i} isn't to scale")
     }
+
+    walked = geometry.toward(land.country.ways[i].leg.heading.radians())
+    if road.is_traveled() and (towns[road.to] - towns[road.from]).dot(walked) <= 0.0 {
+      found.push("road {i} runs the wrong way")
+    }
   }
 
   found
@@ -147,7 +152,7 @@ fn faults_in_game(land: World, played: Expedition) -> List<Text> {
     })
 }
 
-test "no town is drawn on another or on another's road, at any step of a game" (
+test "the towns have room and the traveled roads are true, at any step of a game" (
   seed: world.Seed,
   steps: u8,
 ) {
@@ -181,6 +186,12 @@ test "every road's days can be read, at each step of a game" {
   for chart in charts_of(land, hunt(land, land.seed)) {
     expect unreadable_days(land, chart, draw(land, real, chart)) == []
   }
+}
+
+test "every traveled road runs the way that she walked it, at each step of a long game" {
+  set_time_limit(120s)
+  land = world.generate(each(8, 31, 36, 53, 168, 233, 315, 533))
+  expect faults_in_game(land, wander(land, 40, 1)) == []
 }
 
 fn has_crossing(chart: Chart) -> Bool {
