@@ -119,8 +119,9 @@ fn reconcile(arranged: [Point], roads: [Road], places: [Int]) -> List<Point>? {
 }
 
 // The springs can pin a town on another town, or on another's road, which would show a merger or a
-// connection that isn't there. Then the scribe lets go of them, and pushes things apart. A town may
-// be wedged, so he tries again with harder and harder nudges, until the map is fit to show.
+// connection that isn't there. They can also turn a traveled road back to front. Then the scribe
+// lets go of them, and pushes things apart. A town may be wedged, so he tries again with harder and
+// harder nudges, until the map is fit to show.
 fn make_room(arranged: [Point], roads: [Road], places: [Int]) -> List<Point> {
   if is_fit(arranged, roads, places) { return arranged }
 
@@ -146,10 +147,13 @@ fn make_room(arranged: [Point], roads: [Road], places: [Int]) -> List<Point> {
   arranged
 }
 
-// Whether every town has room, and every traveled road has its length.
+// Whether every town has room, and every traveled road has its length and runs the way she went.
 fn is_fit(points: [Point], roads: [Road], places: [Int]) -> Bool {
   not places.any(place => is_crowded(points, roads, places, place))
-    and roads.all(road => not road.is_traveled() or has_its_days(points, road))
+    and roads.all(
+      road => not road.is_traveled()
+        or (has_its_days(points, road) and agreement(points, road) > 0.0)
+    )
 }
 
 fn has_its_days(points: [Point], road: Road) -> Bool {
@@ -157,8 +161,11 @@ fn has_its_days(points: [Point], road: Road) -> Bool {
 }
 
 // Headings are rough, so this allows 45 degrees either way.
-fn has_its_heading(points: [Point], road: Road) -> Bool {
-  (points[road.to] - points[road.from]).normalize_or_zero().dot(direction(road)) > 0.7
+fn has_its_heading(points: [Point], road: Road) -> Bool { agreement(points, road) > 0.7 }
+
+// This is 1 if a road is drawn on its heading, and 0 if it's a right angle out.
+fn agreement(points: [Point], road: Road) -> F64 {
+  (points[road.to] - points[road.from]).normalize_or_zero().dot(direction(road))
 }
 
 // A long road needs more room, since it's inked with a bow of up to a 25th of its length.
