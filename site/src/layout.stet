@@ -134,13 +134,15 @@ fn make_room(arranged: [Point], roads: [Road], places: [Int]) -> List<Point> {
   }
 
   // The rods themselves may have been folded over. The real country has room, so he sketches them
-  // again with no regard for the tales, and nudges only the towns that no rod holds.
+  // again with no regard for the tales, and nudges only the towns that no rod holds. Of each batch
+  // of tries, he keeps the one with the fewest crossings.
   var afresh: List<Point> = copy arranged
   for _ in 0..300 { sketch(edit afresh, roads, places, 1000.0) }
   loose = places.filter(place => not roads.any(road => road.is_traveled() and ends_at(road, place)))
-  for attempt in 0..240 {
-    points = loosened(nudged(afresh, loose, attempt), roads, places)
-    if is_fit(points, roads, places) { return points }
+  for batch in 0..10 {
+    tries = List.filled_by(24, i => loosened(nudged(afresh, loose, batch * 24 + i), roads, places))
+    fit = tries.filter(points => is_fit(points, roads, places))
+    if fit.min_by(points => crossings(points, roads)) is some(best) { return best }
   }
 
   // No chart is known to get here. A crowded map would be better than none.
@@ -188,6 +190,7 @@ fn nudged(start: [Point], places: [Int], attempt: Int) -> List<Point> {
 
 fn loosened(take points: List<Point>, roads: [Road], places: [Int]) -> List<Point> {
   for _ in 0..60 {
+    turn_back(edit points, roads)
     spread_out(edit points, roads, places)
     hold_traveled(edit points, roads)
   }
@@ -238,6 +241,15 @@ fn relax(edit points: [Point], roads: [Road], faith_in_headings: F64) {
 fn hold_traveled(edit points: [Point], roads: [Road]) {
   for road in roads {
     if road.traveled is some(leg) { pull(edit points, road.from, road.to, F64(leg.days), 1.0) }
+  }
+}
+
+// Swings each traveled road that's nearly a right angle out, or worse, back toward its heading.
+fn turn_back(edit points: [Point], roads: [Road]) {
+  for road in roads {
+    if road.traveled is some(leg) and agreement(points, road) < 0.3 {
+      geometry.swing(edit points, road.from, road.to, leg.heading, 0.3)
+    }
   }
 }
 

@@ -1,5 +1,5 @@
 import ./chart { Leg }
-import ./helpers { hunt, wander }
+import ./helpers { charts_of, hunt, wander }
 import ./world { Seed }
 
 fn drawn_days(chart: Chart) -> List<F64> {
@@ -95,4 +95,12 @@ test "a road that she walked north isn't drawn running south" {
   chart = world.generate(53).replay([15, 17, 13, 1, 21]).chart
   (road, points) = (chart.roads[17], spots(chart))
   expect road.believed().heading == :sse and points[road.from].y < points[road.to].y
+}
+
+test "turning a traveled road the right way round doesn't tangle the others" {
+  land = world.generate(each(274, 411, 510, 533, 598))
+  for chart in charts_of(land, wander(land, 40, 1)) {
+    (roads, places) = between_places(chart)
+    expect crossings(spots(chart), roads) <= crossings(arrange(17, roads, places), roads)
+  }
 }
