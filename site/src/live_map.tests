@@ -175,3 +175,9 @@ test "she stops at the town that was chosen, though she comes to it under anothe
   wait(20s)
   expect whereabouts(tab)[0] == "Corvo" and tallies(tab) == ["24", "2 of 7", "1 of 3"]
 }
+
+test "the way to a far town is traced from the keyboard too" {
+  tab = open_game()
+  tab.focus("Travel to Ilmen")
+  expect tab.texts(css(".traced .days")) == ["6", "9", "4"]
+}
