@@ -181,3 +181,17 @@ test "the way to a far town is traced from the keyboard too" {
   tab.focus("Travel to Ilmen")
   expect tab.texts(css(".traced .days")) == ["6", "9", "4"]
 }
+
+test "for every town, the focus traces just what the pointer does, and only while it's there" {
+  set_time_limit(120s)
+  tab = open_saved(1, [20, 17, 2, 19])
+  for town in tab.texts(css(".town .name")) {
+    tab.hover("Travel to {town}")
+    pointed = tab.texts(css(".traced .days"))
+    tab.hover(css("h1"))
+    tab.focus("Travel to {town}")
+    expect tab.texts(css(".traced .days")) == pointed and pointed.is_empty() == (town == "Corvo")
+    tab.focus("New map")
+    expect tab.count(css(".traced")) == 0
+  }
+}
