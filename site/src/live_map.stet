@@ -40,6 +40,8 @@ view Target(goal: Goal, edit hovered: Goal?, children: view()) {
     }
     on.pointerenter={@hovered = goal}
     on.pointerleave={@hovered = none}
+    on.focusin={@hovered = goal}
+    on.focusout={@hovered = none}
   >
     children()
   </g>
@@ -60,7 +62,7 @@ view Town(name: Int) {
 }
 
 pub view LiveMap() {
-  // The map traces her plan, or else the way to whatever is under the pointer.
+  // The map traces her plan, or else the way to whatever has the pointer or the focus.
   var hovered: Goal? = none
   live traced = if @hovered is some(goal) and game.plan.is_empty() {
     route.roads_to(@chart, game.next_stop, aim(goal))
