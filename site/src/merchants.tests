@@ -29,3 +29,13 @@ test "a merchant's roads are picked out under the pointer, and stay so after a p
     expect tab.count(css(".road.picked")) == expected
   }
 }
+
+test "a merchant who was under the pointer when the maps were compared isn't picked for good" {
+  tab = open_game()
+  tab.hover("Show the roads of Bram, untried")
+  tab.press_in("Compare maps", "enter")
+  tab.hover(css("h1"))
+  tab.press_in("Back to the road", "enter")
+  tab.press_in("Show the roads of Cosimo, untried", "enter")
+  expect tab.texts(css(".road.picked .days")) == ["11", "10", "10"]
+}
