@@ -39,3 +39,22 @@ test "a merchant who was under the pointer when the maps were compared isn't pic
   tab.press_in("Show the roads of Cosimo, untried", "enter")
   expect tab.texts(css(".road.picked .days")) == ["11", "10", "10"]
 }
+
+test "whatever was pointed at, nothing is lit once the table has gone and come back" {
+  set_time_limit(120s)
+  tab = open_game()
+  tab.hover(each("Show the roads of Bram, untried", "Travel to Ilmen"))
+  expect tab.count(css(".picked, .traced")) > 0
+
+  // A new map has a table of its own.
+  is_new_map = each(false, true)
+  if is_new_map {
+    tab.store(:local, "expedition", `{"seed":2,"roads":[]}`)
+  } else {
+    tab.press_in("Compare maps", "enter")
+  }
+
+  tab.hover(css("h1"))
+  if not is_new_map { tab.press_in("Back to the road", "enter") }
+  expect tab.count(css(".map")) == 1 and tab.count(css(".picked, .traced")) == 0
+}
