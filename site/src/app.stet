@@ -33,9 +33,13 @@ view Page() {
 }
 
 view Table() {
+  // This goes when the table does, since the pointer's leaving can't be heard after that.
+  var hovered_merchant: Int? = none
+  live picked: Int? = if @hovered_merchant is none { merchants.pressed } else { @hovered_merchant }
+
   <main class="table">
     <div class="parchment">
-      <Zoomable label="The parchment" most={4.0} fills={true}><LiveMap/></Zoomable>
+      <Zoomable label="The parchment" most={4.0} fills={true}><LiveMap picked={@picked}/></Zoomable>
     </div>
     <aside>
       <Porthole/>
@@ -43,7 +47,7 @@ view Table() {
       <RoadsOut/>
       <JournalPage/>
     </aside>
-    <Merchants/>
+    <Merchants hovered={edit @hovered_merchant}/>
   </main>
 }
 

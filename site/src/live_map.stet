@@ -3,7 +3,6 @@ import ./drawing
 import ./game
 import ./geometry { Point }
 import ./ink
-import ./merchants
 import ./parchment { InkedRoad, InkedTown, Sheet }
 import ./route { Goal }
 
@@ -61,7 +60,8 @@ view Town(name: Int) {
   />
 }
 
-pub view LiveMap() {
+// `picked` is the merchant whose roads are picked out.
+pub view LiveMap(picked: Int?) {
   // The map traces her plan, or else the way to whatever has the pointer or the focus.
   var hovered: Goal? = none
   live traced = if @hovered is some(goal) and game.plan.is_empty() {
@@ -79,7 +79,7 @@ pub view LiveMap() {
             chart={@chart}
             index={index}
             drawing={game.shown}
-            class.picked={merchants.in_question == road.teller}
+            class.picked={picked == road.teller}
             class.traced={@traced.has(index) or (game.is_walking and game.walk?.road == index)}
           />
         </Target>

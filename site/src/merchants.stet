@@ -3,10 +3,8 @@ import ./chart { Standing }
 import ./game
 import ./lore { Merchant }
 
-// The map picks out the roads of the merchant who's under the pointer, or else who was pressed.
-var pressed: Int? = none
-var hovered: Int? = none
-pub live in_question: Int? = if @hovered is none { @pressed } else { @hovered }
+// The merchant whose button is down.
+pub var pressed: Int? = none
 
 table verdict(standing: Standing) -> Str {
   :untried     => "untried"
@@ -14,7 +12,8 @@ table verdict(standing: Standing) -> Str {
   :exaggerates => "exaggerates!"
 }
 
-pub view Merchants() {
+// `hovered` is the one who's under the pointer.
+pub view Merchants(edit hovered: Int?) {
   <ul class="merchants" aria-label="The merchants">
     for teller, merchant in Merchant.all key teller {
       standing = game.expedition.chart.standing(teller)
