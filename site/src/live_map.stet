@@ -21,6 +21,11 @@ fn is_inked(name: Int) -> Bool {
   @chart.places[name] == name or (game.is_redrawing and game.expedition.journeys.last()?.to == name)
 }
 
+// A town that's merged away isn't told that it has lost the focus.
+fn is_on_map(goal: Goal) -> Bool {
+  if goal is :town(name) { is_inked(name) } else { true }
+}
+
 fn aim(chosen: Goal) -> Goal { route.aim(@chart, game.next_stop, chosen) }
 
 fn go(chosen: Goal) {
@@ -64,7 +69,7 @@ view Town(name: Int) {
 pub view LiveMap(picked: Int?) {
   // The map traces her plan, or else the way to whatever has the pointer or the focus.
   var hovered: Goal? = none
-  live traced = if @hovered is some(goal) and game.plan.is_empty() {
+  live traced = if @hovered is some(goal) and is_on_map(goal) and game.plan.is_empty() {
     route.roads_to(@chart, game.next_stop, aim(goal))
   } else {
     game.plan

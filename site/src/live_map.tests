@@ -195,3 +195,12 @@ test "for every town, the focus traces just what the pointer does, and only whil
     expect tab.count(css(".traced")) == 0
   }
 }
+
+test "a twin that had the focus leaves no trace once it's merged away" {
+  tab = open_saved(1, [20, 17, 2])
+  tab.press_in("Travel to Ulver", "enter")
+  wait(8s)
+  tab.press_in(css(".roads-out button", text: "Farrow 6 days, traveled"), "enter")
+  wait(8s)
+  expect whereabouts(tab)[0] == "Farrow" and tab.count(css(".traced")) == 0
+}
