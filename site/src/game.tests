@@ -72,6 +72,18 @@ test "two tabs that set out at once agree on the journey that ended first" {
   expect first.texts(css(".town .name")) == names_of(2) and tallies(first)[0] == "0"
 }
 
+test "a game that's finished in one tab ends in the other too" {
+  set_time_limit(120s)
+  realm = world.generate(1)
+  journeys = hunt(realm, 0).journeys
+  last = journeys[journeys.size - 1]
+  first = open_saved(1, journeys[..journeys.size - 1].map(journey => journey.road))
+  second = open_game()
+  first.press_in("Travel to {realm.names[last.to].text}", "enter")
+  wait(10s)
+  expect first.is_visible("The map is true") and second.is_visible("The map is true")
+}
+
 test "a damaged save is played as far as it makes sense" {
   (text, days) =
     each((`{"seed":1,"roads":[6,99,9]}`, 6), (`{"seed":0,"roads":[6]}`, 0), ("nonsense", 0))
