@@ -12,6 +12,10 @@ fn start_map(tab: BrowserTab, number: Str) {
 
 fn names_of(seed: Seed) -> List<Text> { world.generate(seed).names.map(name => name.text) }
 
+fn winning_roads(seed: Seed) -> List<Int> {
+  hunt(world.generate(seed), 0).journeys.map(journey => journey.road)
+}
+
 test "a reload keeps her journeys, apart from one that she hadn't finished" {
   tab = open_game()
   visit(tab, ["Yarrow"])
@@ -82,6 +86,20 @@ test "a game that's finished in one tab ends in the other too" {
   first.press_in("Travel to {realm.names[last.to].text}", "enter")
   wait(10s)
   expect first.is_visible("The map is true") and second.is_visible("The map is true")
+}
+
+test "a tab that hears of a save shows just what it would after a reload" {
+  set_time_limit(120s)
+  whole_game = winning_roads(1)
+  tab = open_saved(1, whole_game[..each(3, whole_game.size)])
+  seed: Seed = each(1, 2)
+  roads = winning_roads(seed)
+  heard = Saved { seed, roads: copy roads[..each(0, 5, roads.size)] }
+  tab.store(:local, "expedition", json.encode(heard))
+  wait(5s)
+  before_reload = tab.screen()
+  tab.reload()
+  expect before_reload == tab.screen()
 }
 
 test "a damaged save is played as far as it makes sense" {
