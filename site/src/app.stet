@@ -27,7 +27,7 @@ view Page() {
         </button>
       </nav>
     </header>
-    if game.is_comparing { <Ending/> } else { <Table key={game.land.seed}/> }
+    if game.is_comparing { <Ending key={game.land.seed}/> } else { <Table key={game.land.seed}/> }
     if @is_choosing_map { <NewMap on.close={@is_choosing_map = false}/> }
   </div>
 }

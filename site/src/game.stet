@@ -170,10 +170,11 @@ fn catch_up() { resume(copy @saved.value) }
 // Drops whatever is under way, and takes up another game.
 fn resume(game: Saved) {
   travel.stop()
-  return_to_road()
+  finish.stop()
   (@goal, @walk, @earlier) = (none, none, none)
   if game.seed != @land.seed { @land = world.generate(game.seed) }
   @expedition = @land.replay(game.roads)
+  @is_comparing = @expedition.is_map_true()
 }
 
 fn save() {
