@@ -18,8 +18,9 @@ pub fn shifts(land: World, chart: Chart, towns: [Point]) -> List<Point> {
 
   var blots = town_blots(land, chart, towns), found = List<Point>()
   for road, curve in curves {
-    others = (curves[..road] + curves[road + 1..]).flat_map(road_blots)
-    at = clearest_spot(curve, blots + others)
+    var obstacles = (curves[..road] + curves[road + 1..]).flat_map(road_blots)
+    obstacles.extend(blots)
+    at = clearest_spot(curve, obstacles)
 
     // One number on another is the worst that can happen, so each keeps some room round it.
     blots.push(Blot { from: at, to: at, radius: disc_radius + 5.0 })
