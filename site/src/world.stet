@@ -34,6 +34,15 @@ pub fn generate(seed: Seed) -> World {
     road.rumor == result.country.ways[i].leg or road.rumor.days > result.country.ways[i].leg.days
   }
 
+  // A merchant who's right about one road is right about them all, so "truthful" can be relied on.
+  claim every i, a in result.roads {
+    every j, b in result.roads {
+      if a.teller == b.teller and a.rumor == result.country.ways[i].leg {
+        b.rumor == result.country.ways[j].leg
+      }
+    }
+  }
+
   var rng = random.new(seed)
   loop {
     land = country.generate(edit rng)
@@ -195,12 +204,20 @@ fn tell_tales(ways: [Way], edit rng: Rng) -> List<Road> {
       and (road.rumor == ways[i].leg or road.rumor.days > ways[i].leg.days)
   }
 
+  claim every i, a in result {
+    every j, b in result {
+      if a.teller == b.teller and a.rumor == ways[i].leg { b.rumor == ways[j].leg }
+    }
+  }
+
   liars = rng.sample(List.filled_by(Merchant.all.size, merchant => merchant), liar_count)
   var tellers = List.filled_by(ways.size, i => i % Merchant.all.size)
   rng.shuffle(edit tellers)
 
   var roads = List<Road>()
   for i, way in ways {
+    invariant every k, road in roads { (road.rumor != ways[k].leg) == liars.has(road.teller) }
+
     rumor = if liars.has(tellers[i]) { exaggerate(way.leg, edit rng) } else { way.leg }
     roads.push(Road { from: way.from, to: way.to, teller: tellers[i], rumor })
   }
