@@ -1,6 +1,6 @@
 import ./chart { Leg }
 import ./helpers { charts_of, hunt, wander }
-import ./world { Seed }
+import ./world { Seed, World }
 
 fn drawn_days(chart: Chart) -> List<F64> {
   points = spots(chart)
@@ -103,4 +103,28 @@ test "turning a traveled road the right way round doesn't tangle the others" {
     (roads, places) = between_places(chart)
     expect crossings(spots(chart), roads) <= crossings(arrange(17, roads, places), roads)
   }
+}
+
+// A road is drawn this long, on a bearing from one town to another that's near these degrees.
+fn expect_drawn(land: World, roads: [Int], from: Str, to: Str, days: F64, degrees: F64) {
+  points = spots(land.replay(roads).chart)
+  ends = [from, to].map(text => {
+    points[land.names.find_where(name => name.text == text) else panic("{text} isn't on the map")]
+  })
+
+  step = ends[1] - ends[0]
+  out = step.x.atan2(-step.y) * 180.0 / pi - degrees
+  expect step.length().is_near(days, 0.1)
+  expect (out - 360.0 * (out / 360.0).round()).abs() < 45.0
+}
+
+test "a road that she walked south-southeast isn't swung southwest by the next journey" {
+  (land, roads) = (world.generate(93), [8, 5, 24])
+  expect_drawn(land, roads, "Ottery", "Velm", 6.0, 157.5)
+  expect_drawn(land, roads, "Istra", "Ottery", F64(land.country.ways[8].leg.days), 292.5)
+  expect_drawn(land, roads, "Velm", "Galata", F64(land.country.ways[24].leg.days), 270.0)
+}
+
+test "a town that she found due north is drawn to the north" {
+  expect_drawn(world.generate(54), [2, 2, 11, 13, 5], "Belisar", "Hesper", 5.0, 0.0)
 }
