@@ -91,9 +91,11 @@ fn faults(land: World, chart: Chart, towns: [Point], day_length: F64) -> List<Te
       found.push("road {i} isn't to scale")
     }
 
+    // Within 45 degrees of a heading, a road goes further along it than across it.
     walked = geometry.toward(land.country.ways[i].leg.heading.radians())
-    if road.is_traveled() and (towns[road.to] - towns[road.from]).dot(walked) <= 0.0 {
-      found.push("road {i} runs the wrong way")
+    drawn = towns[road.to] - towns[road.from]
+    if road.is_traveled() and drawn.dot(walked) <= drawn.cross(walked).abs() {
+      found.push("road {i} is off its heading")
     }
   }
 
@@ -188,7 +190,7 @@ test "every road's days can be read, at each step of a game" {
   }
 }
 
-test "every traveled road runs the way that she walked it, at each step of a long game" {
+test "every traveled road is within 45 degrees of its heading, at each step of a long game" {
   set_time_limit(120s)
   land = world.generate(each(8, 31, 36, 53, 168, 233, 315, 533))
   expect faults_in_game(land, wander(land, 40, 1)) == []
