@@ -1,7 +1,8 @@
 // Where the scribe puts each town. He has only the chart to go by, and he works in days.
 //
 // The tales contradict each other, so the rumored roads are springs, which settle on a compromise.
-// The traveled roads are rods, which take their exact lengths whatever the springs want.
+// The traveled roads are rods, which take their exact lengths and stay near their headings,
+// whatever the springs want.
 import math { pi }
 import random
 import ./chart { Chart, Road }
@@ -118,20 +119,17 @@ fn reconcile(arranged: [Point], roads: [Road], places: [Int]) -> List<Point>? {
   }
 }
 
-// The springs can pin a town on another town, or on another's road, which would show a merger or a
-// connection that isn't there. They can also turn a traveled road back to front. Then the scribe
-// lets go of them, and pushes things apart. A town may be wedged, so he tries again with harder and
-// harder nudges, until the map is fit to show.
+// The springs can swing a traveled road far from its heading. Then the scribe holds it nearer, and
+// lets the rumors settle again round it. They can also pin a town on another town, or on another's
+// road, which would show a merger or a connection that isn't there.
 fn make_room(arranged: [Point], roads: [Road], places: [Int]) -> List<Point> {
-  if is_fit(arranged, roads, places) { return arranged }
-
-  crowded = places.filter(place => is_crowded(arranged, roads, places, place))
-  for attempt in 0..24 {
-    points = loosened(nudged(arranged, crowded, attempt), roads, places)
-    if is_fit(points, roads, places) and crossings(points, roads) <= crossings(arranged, roads) {
-      return points
-    }
+  most_crossings = crossings(arranged, roads)
+  if not keeps_her_evidence(arranged, roads) {
+    start = steered(copy arranged, roads, places)
+    if eased(start, roads, places, most_crossings) is some(points) { return points }
   }
+
+  if eased(arranged, roads, places, most_crossings) is some(points) { return points }
 
   // The rods themselves may have been folded over. The real country has room, so he sketches them
   // again with no regard for the tales, and nudges only the towns that no rod holds. Of each batch
@@ -145,25 +143,46 @@ fn make_room(arranged: [Point], roads: [Road], places: [Int]) -> List<Point> {
     if fit.min_by(points => crossings(points, roads)) is some(best) { return best }
   }
 
-  // No chart is known to get here. A crowded map would be better than none.
-  arranged
+  // No game is known to get here. A crowded map would be better than one that belies her journeys.
+  for _ in 0..400 { hold_traveled(edit afresh, roads) }
+  afresh
 }
 
-// Whether every town has room, and every traveled road has its length and runs the way she went.
+// Lets go of the springs if need be, and pushes things apart. A town may be wedged, so the scribe
+// tries again with harder and harder nudges, until the map is fit to show.
+fn eased(start: [Point], roads: [Road], places: [Int], most_crossings: Int) -> List<Point>? {
+  if is_fit(start, roads, places) and crossings(start, roads) <= most_crossings {
+    return copy start
+  }
+
+  crowded = places.filter(place => is_crowded(start, roads, places, place))
+  for attempt in 0..24 {
+    points = loosened(nudged(start, crowded, attempt), roads, places)
+    if is_fit(points, roads, places) and crossings(points, roads) <= most_crossings {
+      return points
+    }
+  }
+
+  none
+}
+
 fn is_fit(points: [Point], roads: [Road], places: [Int]) -> Bool {
-  not places.any(place => is_crowded(points, roads, places, place))
-    and roads.all(
-      road => not road.is_traveled()
-        or (has_its_days(points, road) and agreement(points, road) > 0.0)
-    )
+  keeps_her_evidence(points, roads)
+    and not places.any(place => is_crowded(points, roads, places, place))
+}
+
+fn keeps_her_evidence(points: [Point], roads: [Road]) -> Bool {
+  roads.all(
+    road => not road.is_traveled() or (has_its_days(points, road) and has_its_heading(points, road))
+  )
 }
 
 fn has_its_days(points: [Point], road: Road) -> Bool {
   length(points, road).is_near(F64(road.believed().days), 0.09)
 }
 
-// Headings are rough, so this allows 45 degrees either way.
-fn has_its_heading(points: [Point], road: Road) -> Bool { agreement(points, road) > 0.7 }
+// Headings are rough, so a road may be 45 degrees out. This allows 44, which leaves room to round.
+fn has_its_heading(points: [Point], road: Road) -> Bool { agreement(points, road) > 0.72 }
 
 // This is 1 if a road is drawn on its heading, and 0 if it's a right angle out.
 fn agreement(points: [Point], road: Road) -> F64 {
@@ -185,6 +204,19 @@ fn nudged(start: [Point], places: [Int], attempt: Int) -> List<Point> {
     points[place] += geometry.toward(rng.float() * 2.0 * pi) * (F64(attempt % 24) * 0.3)
   }
 
+  points
+}
+
+fn steered(take points: List<Point>, roads: [Road], places: [Int]) -> List<Point> {
+  for _ in 0..100 {
+    untangle(edit points, roads)
+    spread_out(edit points, roads, places)
+    relax(edit points, roads, 1.0)
+    turn_back(edit points, roads)
+    hold_traveled(edit points, roads)
+  }
+
+  for _ in 0..400 { hold_traveled(edit points, roads) }
   points
 }
 
@@ -244,10 +276,10 @@ fn hold_traveled(edit points: [Point], roads: [Road]) {
   }
 }
 
-// Swings each traveled road that's nearly a right angle out, or worse, back toward its heading.
+// Swings each traveled road that's over 32 degrees out back toward its heading.
 fn turn_back(edit points: [Point], roads: [Road]) {
   for road in roads {
-    if road.traveled is some(leg) and agreement(points, road) < 0.3 {
+    if road.traveled is some(leg) and agreement(points, road) < 0.85 {
       geometry.swing(edit points, road.from, road.to, leg.heading, 0.3)
     }
   }

@@ -128,3 +128,17 @@ test "a road that she walked south-southeast isn't swung southwest by the next j
 test "a town that she found due north is drawn to the north" {
   expect_drawn(world.generate(54), [2, 2, 11, 13, 5], "Belisar", "Hesper", 5.0, 0.0)
 }
+
+test "a traveled road keeps its days and its heading, even if no map has room for the towns" {
+  // Two towns are a day apart, and a tall tale runs the other way between them.
+  var chart = Chart(2, List.filled(9, Road {
+    from: 0,
+    to: 1,
+    teller: 0,
+    rumor: Leg { days: 20, heading: :w },
+  }))
+
+  chart.record(0, Leg { days: 1, heading: :n })
+  step = spots(chart)[1] - spots(chart)[0]
+  expect step.length().is_near(1.0, 0.1) and -step.y > step.x.abs()
+}

@@ -63,6 +63,9 @@ fn expect_map(tab: BrowserTab, map: Str, land: World, roads: [Int]) {
       days = land.country.ways[i].leg.days
       curve = track(tab, map, i)
       expect labels[i] == "{days}" and (distance(curve[0], curve[2]) / day).is_near(F64(days), 0.1)
+      (drawn, walked) =
+        (curve[2] - curve[0], geometry.toward(land.country.ways[i].leg.heading.radians()))
+      expect drawn.dot(walked) > drawn.cross(walked).abs()
     } else {
       expect labels[i] == "{tale.rumor.days}"
     }
