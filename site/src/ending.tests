@@ -1,5 +1,7 @@
 import test_tabs { css, wait }
-import ./page_helpers { open_game, play_to_the_end, points_in, tallies, visit, whereabouts }
+import ./page_helpers {
+  open_game, open_saved, play_to_the_end, points_in, quick_win, tallies, visit, whereabouts,
+}
 import ./geometry
 
 with test_tabs
@@ -82,4 +84,30 @@ test "comparing in the middle of a route stops her at the next town, and takes t
   wait(20s)
   expect tallies(tab)[0] == "6" and tab.texts(css(".plate-last h3")) == ["The last map"]
   expect tab.texts(css(".plate-last .traveled .days")) == ["6"]
+}
+
+test "a finished game keeps its score when she travels on, in any tab and after a reload" {
+  set_time_limit(180s)
+  score =
+    "In 103 days she traveled 15 of the 23 roads, caught 7 tall tales and merged 3 pairs of twins."
+  tab = open_saved(1, quick_win)
+  other = open_game()
+  expect tab.texts(css(".summary")) == [score]
+
+  tab.click("Back to the road")
+  for town in ["Ansk", "Korda", "Galata"] {
+    tab.press_in("Travel to {town}", "enter")
+    wait(5s)
+  }
+
+  tab.click("Compare maps")
+  later = "{score} She has traveled 16 days since."
+  expect tab.texts(css(".summary")) == [later] and other.texts(css(".summary")) == [later]
+
+  tab.reload()
+  expect tab.texts(css(".summary")) == [later]
+
+  // All the rest takes in every journey.
+  expect tallies(tab)[0] == "119" and tab.count(css(".ledger tbody tr")) == 16
+  expect tab.count(css(".plate-last .traveled")) == 16 and tab.value("Replay her journeys") == "19"
 }

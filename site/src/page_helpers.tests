@@ -41,6 +41,9 @@ pub fn play_to_the_end(tab: BrowserTab) {
   visit(tab, ["Farrow", "Velm", "Kessock"])
 }
 
+// A shorter game, which makes the map true in 103 days and ends in Dunmarrow.
+pub const quick_win: List<Int> = [10, 22, 21, 18, 19, 2, 0, 0, 1, 15, 14, 17, 20, 4, 13, 16]
+
 pub fn tallies(tab: BrowserTab) -> List<Text> { tab.texts(css(".tallies dd")) }
 
 pub fn whereabouts(tab: BrowserTab) -> List<Text> { tab.texts(css(".whereabouts > *")) }
