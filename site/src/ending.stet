@@ -64,11 +64,11 @@ pub view Ending() {
 
 fn summary(expedition: Expedition) -> Text {
   if expedition.journeys.is_empty() { return "She hasn’t set out yet, so it’s all still hearsay." }
-  roads = expedition.chart.roads
-  tales = expedition.tall_tales().found.with_noun("tall tale", "tall tales")
-  twins = expedition.doubled_towns().found.with_noun("pair", "pairs")
-  "In {expedition.days_gone()} days she traveled {roads.count(road => road.is_traveled())} of the "
-    + "{roads.size} roads, caught {tales} and merged {twins} of twins."
+  score = expedition.score()
+  tales = score.tall_tales.with_noun("tall tale", "tall tales")
+  twins = score.twins.with_noun("pair", "pairs")
+  "In {score.days} days she traveled {score.roads} of the {expedition.chart.roads.size} roads, "
+    + "caught {tales} and merged {twins} of twins."
 }
 
 view Plate(id: Literal, title: Str, stage: Expedition, shows_truth: Bool) {

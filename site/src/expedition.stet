@@ -145,6 +145,11 @@ pub fn Expedition.travel(edit self, road: Int) -> Bool {
     }
   }
 
+  // A true map stays true, and nothing that she does then changes her score. Until then, the score
+  // takes in every journey.
+  claim if (old self).is_map_true() { @is_map_true() and @score() == (old self).score() }
+  claim if result and not (old self).is_map_true() { @score() == @totals() }
+
   if not @can_take(road) { return false }
 
   there = @chart.far_end(road, @here)
@@ -197,6 +202,20 @@ pub fn Expedition.doubled_towns(self) -> Tally {
   Tally {
     found: name_count - Set.of(@chart.places).size,
     total: name_count - Set.of(@truth.towns).size,
+  }
+}
+
+// The days that she has spent, the roads that she has traveled, and what she has put right.
+pub data Score { days: Int = 0, roads: Int = 0, tall_tales: Int = 0, twins: Int = 0 }
+
+pub fn Expedition.score(self) -> Score { @totals() }
+
+fn Expedition.totals(self) -> Score {
+  Score {
+    days: @days_gone(),
+    roads: @chart.roads.count(road => road.is_traveled()),
+    tall_tales: @tall_tales().found,
+    twins: @doubled_towns().found,
   }
 }
 
