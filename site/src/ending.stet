@@ -64,11 +64,13 @@ pub view Ending() {
 
 fn summary(expedition: Expedition) -> Text {
   if expedition.journeys.is_empty() { return "She hasn’t set out yet, so it’s all still hearsay." }
-  score = expedition.score()
+  score = expedition.score
   tales = score.tall_tales.with_noun("tall tale", "tall tales")
   twins = score.twins.with_noun("pair", "pairs")
+  since = expedition.days_gone() - score.days
   "In {score.days} days she traveled {score.roads} of the {expedition.chart.roads.size} roads, "
     + "caught {tales} and merged {twins} of twins."
+    + (if since > 0 { " She has traveled {since} days since." } else { "" })
 }
 
 view Plate(id: Literal, title: Str, stage: Expedition, shows_truth: Bool) {

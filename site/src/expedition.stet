@@ -9,12 +9,16 @@ pub data Truth { towns: List<Int>, legs: List<Leg> }
 // and `known_as` is the name that she already had for the town, if that was another.
 pub data Journey { road: Int, from: Int, to: Int, days: Days, is_first_time: Bool, known_as: Int? }
 
+// The days that she has spent, the roads that she has traveled, and what she has put right.
+pub data Score { days: Int = 0, roads: Int = 0, tall_tales: Int = 0, twins: Int = 0 }
+
 pub type Expedition {
   truth: Truth,
   pub readonly chart: Chart,
   pub readonly here: Int,
   pub readonly is_visited: List<Bool>,
   pub readonly journeys: List<Journey>,
+  pub readonly score: Score = Score {},
 }
   claim @truth.towns.size == @chart.places.size and @is_visited.size == @chart.places.size
   claim @truth.legs.size == @chart.roads.size
@@ -50,7 +54,7 @@ pub fn Expedition.new(take truth: Truth, take roads: List<Road>, home: Int) -> E
   require roads.all(road => 0 <= road.from < truth.towns.size and 0 <= road.to < truth.towns.size)
   require roads.all(road => not road.is_traveled())
   claim result.real() == truth and result.chart.roads == roads
-  claim result.here == home and result.journeys.is_empty()
+  claim result.here == home and result.journeys.is_empty() and result.score == Score {}
   claim every name in 0..truth.towns.size {
     result.chart.places[name] == name and result.is_visited[name] == (name == home)
   }
@@ -147,11 +151,12 @@ pub fn Expedition.travel(edit self, road: Int) -> Bool {
 
   // A true map stays true, and nothing that she does then changes her score. Until then, the score
   // takes in every journey.
-  claim if (old self).is_map_true() { @is_map_true() and @score() == (old self).score() }
-  claim if result and not (old self).is_map_true() { @score() == @totals() }
+  claim if (old self).is_map_true() { @is_map_true() and @score == old @score }
+  claim if result and not (old self).is_map_true() { @score == @totals() }
 
   if not @can_take(road) { return false }
 
+  was_true = @is_map_true()
   there = @chart.far_end(road, @here)
   known_as = @earlier_name(there)
   journey = Journey {
@@ -168,6 +173,7 @@ pub fn Expedition.travel(edit self, road: Int) -> Bool {
   @is_visited[there] = true
   @here = there
   @journeys.push(journey)
+  if not was_true { @score = @totals() }
   true
 }
 
@@ -204,11 +210,6 @@ pub fn Expedition.doubled_towns(self) -> Tally {
     total: name_count - Set.of(@truth.towns).size,
   }
 }
-
-// The days that she has spent, the roads that she has traveled, and what she has put right.
-pub data Score { days: Int = 0, roads: Int = 0, tall_tales: Int = 0, twins: Int = 0 }
-
-pub fn Expedition.score(self) -> Score { @totals() }
 
 fn Expedition.totals(self) -> Score {
   Score {

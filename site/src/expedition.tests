@@ -54,3 +54,9 @@ test "a third name is known by the name that's on the map, and not by the second
   expect expedition.journeys.map(journey => (journey.from, journey.to, journey.known_as))
     == [(2, 3, none), (3, 0, 2), (2, 3, none), (3, 1, 2)]
 }
+
+test "the score takes in each journey until the map is true, and none after that" {
+  expect after([0, 1, 1]).score == Score { days: 14, roads: 2, tall_tales: 1, twins: 0 }
+  expect after([0, 1, 2]).score == Score { days: 15, roads: 3, tall_tales: 1, twins: 1 }
+  expect after([0, 1, 2, 0, 1]).score == after([0, 1, 2]).score
+}
