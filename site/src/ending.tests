@@ -111,3 +111,14 @@ test "a finished game keeps its score when she travels on, in any tab and after 
   expect tallies(tab)[0] == "119" and tab.count(css(".ledger tbody tr")) == 16
   expect tab.count(css(".plate-last .traveled")) == 16 and tab.value("Replay her journeys") == "19"
 }
+
+test "the reckoning calls a merged town by one name, and the journal keeps the name of the day" {
+  set_time_limit(120s)
+  tab = open_saved(1, quick_win)
+  roads = tab.texts(css(".ledger tbody td:first-child"))
+  expect ["Farrow to Ulver", "Velm to Korda", "Korda to Ansk"].all(road => roads.has(road))
+  expect not ["Corvo", "Kessock", "Brannock"].any(name => tab.has_text(css(".ledger"), name))
+
+  tab.click("Back to the road")
+  expect tab.has_text(css(".journal"), "Farrow to Corvo in 6 days")
+}
