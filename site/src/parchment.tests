@@ -109,15 +109,15 @@ test "the two maps of the ending have every road, between the right towns and wi
   expect_map(tab, ".plate-last", land, roads[..9])
 }
 
-test "the reckoning has each traveled road once, under the names that she knew at the time" {
+test "the reckoning has each traveled road once, as she first took it, under the names on the map" {
   set_time_limit(120s)
-  land = world.generate(2897)
+  land = world.generate(each(2, 2897))
   roads = hunt(land, 0).journeys.map(journey => journey.road)
   met = names_met(land, roads)
   var rows = List<Text>()
   for i, road in roads {
     if roads[..i].has(road) { continue }
-    trip = met[i..i + 2].map(name => shown_name(land, roads[..i], name)).join(" to ")
+    trip = met[i..i + 2].map(name => shown_name(land, roads, name)).join(" to ")
     (rumored, traveled) = (land.roads[road].rumor.days, land.country.ways[road].leg.days)
     teller = Merchant.all[land.roads[road].teller].title
     rows.push("{trip}, {teller}, {rumored}, {traveled}, {rumored - traveled}")
