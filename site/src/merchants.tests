@@ -58,3 +58,12 @@ test "whatever was pointed at, nothing is lit once the table has gone and come b
   if not is_new_map { tab.press_in("Back to the road", "enter") }
   expect tab.count(css(".map")) == 1 and tab.count(css(".picked, .traced")) == 0
 }
+
+test "the map doesn't jump when Oda is caught" {
+  set_time_limit(120s)
+  tab = open_game()
+  frame = tab.bounding_box(css(".zoomable-frame"))
+  visit(tab, ["Corvo"])
+  expect tab.texts(css(".merchants .who"))[0] == "Oda exaggerates!"
+  expect tab.bounding_box(css(".zoomable-frame")) == frame
+}
