@@ -1,5 +1,5 @@
-import test_tabs { css }
-import ./page_helpers { open_game, visit }
+import test_tabs { css, open_tab }
+import ./page_helpers { open_game, open_saved, quick_win, visit }
 
 with test_tabs
 
@@ -66,4 +66,22 @@ test "the map doesn't jump when Oda is caught" {
   visit(tab, ["Corvo"])
   expect tab.texts(css(".merchants .who"))[0] == "Oda exaggerates!"
   expect tab.bounding_box(css(".zoomable-frame")) == frame
+}
+
+test "no verdict moves the map's frame or is cut off, at any width" {
+  set_time_limit(180s)
+
+  // After these roads, Oda and Cosimo exaggerate, and the others are truthful.
+  (untried, judged) = (open_tab("/", browser: "another"), open_saved(1, quick_win[..15]))
+  expect judged.count(css(".is-exaggerates")) == 2 and judged.count(css(".is-truthful")) == 4
+  for width in [320, 390, 545, 700, 928, 929, 1000, 1248, 1249, 1280, 1366, 1440, 1600, 1920] {
+    for tab in [untried, judged] { tab.resize(width, 800) }
+    expect judged.bounding_box(css(".zoomable-frame"))
+      == untried.bounding_box(css(".zoomable-frame"))
+
+    buttons = judged.bounding_boxes(css(".merchants button"))
+    for i, word in judged.bounding_boxes(css(".merchants em")) {
+      expect word.x + word.width <= buttons[i].x + buttons[i].width
+    }
+  }
 }
