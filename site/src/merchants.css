@@ -16,17 +16,21 @@ button {
   gap: 0 0.45rem;
   width: 100%;
   height: 100%;
-  padding: 0.35rem 0.4rem;
+  padding: 0.2rem 0.4rem;
   border: 1px solid transparent;
   border-radius: 4px;
   color: var(--paper);
   font-size: 0.95rem;
-  line-height: 1.2;
+  line-height: 1.1;
   text-align: left;
+  white-space: nowrap;
 }
 button:hover, button[aria-pressed="true"] { background: #ffffff12; }
 button[aria-pressed="true"] { border-color: var(--gold); }
 em, small { color: var(--faded); font-size: 0.8rem; }
+
+/* Every verdict has a line of its own, so a longer one can't make the row taller. */
+em { display: block; }
 
 .is-truthful { --wax: #4a7440; }
 .is-truthful em { color: #a9cf93; }
