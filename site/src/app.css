@@ -37,6 +37,10 @@ aside { grid-row: span 2; display: flex; flex-direction: column; gap: 0.6rem; mi
   nav { flex: 1; }
 
   .table { grid-template: none / minmax(0, 1fr); align-content: start; }
-  .parchment { aspect-ratio: 1000 / 780; }
+
+  /* The zoom buttons go below the map's frame, where they cover none of it. */
+  .parchment :global(.zoomable-frame) { height: auto; aspect-ratio: 1000 / 720; }
+  .parchment :global(.zoomable-buttons) { position: static; justify-content: end; margin-top: 0.25rem; }
+
   aside { display: grid; grid-template-columns: auto minmax(0, 1fr); gap: 0.4rem 0.9rem; align-items: start; grid-row: auto; }
 }

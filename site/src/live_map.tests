@@ -204,3 +204,18 @@ test "a twin that had the focus leaves no trace once it's merged away" {
   wait(8s)
   expect whereabouts(tab)[0] == "Farrow" and tab.count(css(".traced")) == 0
 }
+
+test "on a phone the zoom buttons cover none of the parchment, zoomed or not" {
+  set_time_limit(120s)
+  tab = open_saved(42, [5])
+  for (width, height) in [(390, 800), (320, 640), (800, 390)] {
+    tab.resize(width, height)
+    for step in ["Zoom in", "Show all"] {
+      tab.click(step)
+      buttons = tab.bounding_box(css(".zoomable-buttons"))
+      expect not [".zoomable-frame", "aside"].any(
+        part => buttons.overlaps(tab.bounding_box(css(part)))
+      )
+    }
+  }
+}
