@@ -26,7 +26,7 @@ aside { grid-row: span 2; display: flex; flex-direction: column; gap: 0.6rem; mi
 
 /* On a narrow screen the page scrolls, and the window sits beside her roads, under the map. */
 @media (max-width: 58rem) {
-  .desk { padding-inline: 0.6rem; }
+  .desk { grid-template-columns: minmax(0, 1fr); padding-inline: 0.6rem; }
   .playing { height: auto; }
   header { gap: 0.4rem 1rem; }
   hgroup { flex-basis: 100%; }

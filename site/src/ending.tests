@@ -122,3 +122,23 @@ test "the reckoning calls a merged town by one name, and the journal keeps the n
   tab.click("Back to the road")
   expect tab.has_text(css(".journal"), "Farrow to Corvo in 6 days")
 }
+
+test "on a phone each road of the reckoning has two lines with all five facts, and can be sorted" {
+  set_time_limit(120s)
+  tab = open_saved(1, quick_win)
+  tab.resize(each(390, 320), 800)
+  expect tab.bounding_box(css(".ledger")).height < 900.0
+  expect not tab.overflows_horizontally(css("html"))
+    and not tab.overflows_horizontally(css(".data-table"))
+
+  cells = tab.bounding_boxes(css(".ledger tbody td"))
+  expect cells.size == 15 * 5
+  for row in cells.chunks(5) {
+    expect row.all(cell => cell.y + cell.height < row[0].y + 45.0)
+    for i, cell in row { expect not row[..i].any(other => other.overlaps(cell)) }
+  }
+
+  expect tab.texts(css(".ledger tbody td"))[..5] == ["Velm to Yarrow", "Oda", "16", "8", "8"]
+  tab.type("Sort by", "Days traveled, descending")
+  expect tab.texts(css(".ledger tbody td"))[..5] == ["Velm to Korda", "Bram", "9", "9", "0"]
+}
