@@ -7,7 +7,7 @@ import ./geometry { Point, bounds, point }
 import ./ink { Curve }
 import ./landscape { Landscape, Line }
 import ./layout
-import ./lettering
+import ./lettering { Hand }
 import ./margins { Margins, Monster }
 import ./warp { Pin }
 import ./world { World }
@@ -21,15 +21,18 @@ const most_pucker = 36.0
 
 pub data Drawing {
   towns: List<Point>,        // There's a spot for each name.
+  name_shifts: List<Point>,  // Each name is written this far from its usual spot, below its town.
   days_shifts: List<Point>,  // Each road's days are written this far from its middle.
   landscape: Landscape,
   margins: Margins,
   edge: Line,  // This is the outline of the sheet.
   day_length: F64,
+  hand: Hand,
 }
 
 // The towns go where the chart puts them, and the real landscape is stretched to fit round them.
-pub fn draw(land: World, real: Landscape, chart: Chart) -> Drawing {
+// If her pin is to be shown, the lettering keeps clear of it at the name `here`.
+pub fn draw(land: World, real: Landscape, chart: Chart, hand: Hand = :fine, here: Int? = none) -> Drawing {
   claim result.towns.size == chart.places.size
   claim every a in 0..chart.places.size {
     every b in 0..chart.places.size {
@@ -48,13 +51,16 @@ pub fn draw(land: World, real: Landscape, chart: Chart) -> Drawing {
   })
 
   extras = margins.arrange(point(width, height), framed.coasts, towns, chart, monsters)
+  shifts = lettering.shifts(land, chart, towns, point(width, height), hand, here)
   Drawing {
     towns,
-    days_shifts: lettering.shifts(land, chart, towns),
+    name_shifts: shifts.names,
+    days_shifts: shifts.days,
     landscape: framed,
     margins: extras,
     edge: pucker(pins),
     day_length: scale,
+    hand,
   }
 }
 
@@ -102,11 +108,13 @@ pub fn Drawing.mix(self, other: Drawing, share: F64) -> Drawing {
 
   Drawing {
     towns: landscape.mix_line(@towns, other.towns, share),
+    name_shifts: landscape.mix_line(@name_shifts, other.name_shifts, share),
     days_shifts: landscape.mix_line(@days_shifts, other.days_shifts, share),
     margins: @margins.mix(other.margins, share),
     edge: landscape.mix_line(@edge, other.edge, share),
     landscape: @landscape.mix(other.landscape, share),
     day_length: @day_length + (other.day_length - @day_length) * share,
+    hand: other.hand,
   }
 }
 

@@ -32,7 +32,7 @@ test "travel brings the inked coast to within a day of the real one" {
 fn points_of(drawing: Drawing) -> List<Point> {
   Landscape { graticule, coasts, rivers, peaks, trees } = drawing.landscape
   lines =
-    [drawing.towns, drawing.days_shifts, drawing.edge, peaks, trees] + graticule + coasts + rivers
+    [drawing.towns, drawing.name_shifts, drawing.days_shifts, drawing.edge, peaks, trees] + graticule + coasts + rivers
   lines.flat_map(line => line) + [drawing.margins.rose, drawing.margins.scale_bar]
 }
 
@@ -103,7 +103,7 @@ fn faults(land: World, chart: Chart, towns: [Point], day_length: F64) -> List<Te
 }
 
 // The roads whose days can't be read. Each number is in a disc of this radius, and the towns are
-// drawn over the discs, with their names below them.
+// drawn over the discs, with their names beside them.
 const disc_radius = 9.5
 
 fn unreadable_days(land: World, chart: Chart, drawing: Drawing) -> List<Text> {
@@ -117,7 +117,8 @@ fn unreadable_days(land: World, chart: Chart, drawing: Drawing) -> List<Text> {
     }
 
     for name, place in chart.places {
-      step = disc - drawing.towns[name]
+      from_town = disc - drawing.towns[name]
+      step = from_town - drawing.name_shifts[name]
       (letter_width, top, baseline) = if name == place {
         (7.5, 8.0, 19.0)
       } else {
@@ -126,7 +127,7 @@ fn unreadable_days(land: World, chart: Chart, drawing: Drawing) -> List<Text> {
 
       letters = F64(land.names[name].text.size + (if name == place { 0 } else { "or ".size }))
       is_lettered = step.x.abs() < letters * letter_width / 2.0 and top < step.y < baseline
-      if is_lettered or step.length() < town_radius {
+      if is_lettered or from_town.length() < town_radius {
         found.push("road {road}'s days are under {name}")
       }
     }

@@ -74,7 +74,7 @@ fn summary(expedition: Expedition) -> Text {
 }
 
 view Plate(id: Literal, title: Str, stage: Expedition, shows_truth: Bool) {
-  live drawn = drawing.draw(game.land, game.real, stage.chart)
+  live drawn = drawing.draw(game.land, game.real, stage.chart, game.hand)
   live astray = game.land.days_astray(layout.spots(stage.chart))
   live places = Set.of(stage.chart.places)
 
@@ -87,7 +87,7 @@ view Plate(id: Literal, title: Str, stage: Expedition, shows_truth: Bool) {
         }
       </g>
       for name in @places {
-        <InkedTown land={game.land} chart={stage.chart} name={name} at={@drawn.towns[name]}/>
+        <InkedTown land={game.land} chart={stage.chart} name={name} drawing={@drawn}/>
       }
       if shows_truth {
         <path class="truth" d={ink.outlines(@drawn.true_coasts(game.land, game.real))}/>

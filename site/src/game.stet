@@ -3,6 +3,7 @@ import json { Json }
 import storage
 import ./drawing { Drawing }
 import ./landscape
+import ./lettering { Hand }
 import ./route { Goal }
 import ./world { Seed }
 
@@ -25,8 +26,21 @@ live saved = storage.slot("expedition", Saved {}, on.outside_change: catch_up())
 pub var land = world.generate(@saved.value.seed)
 pub var expedition = @land.replay(@saved.value.roads)
 
+pub var hand = hand_for_screen()
+
+fn hand_for_screen() -> Hand {
+  if Window.matches_media("(max-width: 40rem)") { :large } else { :fine }
+}
+
+task follow_screen {
+  loop {
+    await Window.wait_for(["resize"])
+    @hand = hand_for_screen()
+  }
+}
+
 pub live real = landscape.survey(@land)
-live latest = drawing.draw(@land, @real, @expedition.chart)
+live latest = drawing.draw(@land, @real, @expedition.chart, @hand, @expedition.here)
 
 pub var walk: Walk? = none
 

@@ -56,7 +56,7 @@ view Town(name: Int) {
     land={game.land}
     chart={@chart}
     name={name}
-    at={game.shown.towns[name]}
+    drawing={game.shown}
     role="button"
     tabindex="0"
     aria-label="Travel to {game.land.names[name].text}"

@@ -31,18 +31,10 @@ text { text-anchor: middle; fill: var(--ink); }
 
 .reach { fill: transparent; }
 .name, .alias {
-  font-size: 16.5px;
   font-style: italic;
   paint-order: stroke;
   stroke: #f0e0b6;
   stroke-width: 3.5;
   stroke-linejoin: round;
 }
-.alias { font-size: 12px; fill: var(--vermilion); }
-
-/* The lettering is enlarged where the map is small. */
-@media (max-width: 40rem) {
-  .name { font-size: 23px; translate: 0 5px; }
-  .alias { font-size: 17px; translate: 0 10px; }
-  .days > * { scale: 1.4; }
-}
+.alias { fill: var(--vermilion); }

@@ -5,6 +5,7 @@ import ./drawing { Drawing }
 import ./geometry { Point }
 import ./ink
 import ./landscape { Landscape }
+import ./lettering
 import ./sea_art { CompassRose, MonsterArt, ScaleBar }
 import ./town_art { TownArt }
 import ./world { World }
@@ -77,21 +78,31 @@ pub view InkedRoad(chart: Chart, index: Int, drawing: Drawing, ...g) {
     <path class="glow" d={@curve.path()}/>
     <path class="track" d={@curve.path()}/>
     <g class="days" transform={ink.translate(drawing.days_at(chart, index))}>
-      <circle r="9.5"/>
-      <text y="4.5">"{@road.believed().days}"</text>
+      <g transform="scale({drawing.hand.days_scale})">
+        <circle r={lettering.disc_radius}/>
+        <text y="4.5">"{@road.believed().days}"</text>
+      </g>
     </g>
   </g>
 }
 
-pub view InkedTown(land: World, chart: Chart, name: Int, at: Point, ...g) {
-  <g class="town" transform={ink.translate(at)} ...>
+pub view InkedTown(land: World, chart: Chart, name: Int, drawing: Drawing, ...g) {
+  live hand = drawing.hand
+
+  <g class="town" transform={ink.translate(drawing.towns[name])} ...>
     <circle class="reach" r="26" cy="-2"/>
     <TownArt look={land.names[name].look}/>
-    <text class="name" y="19">{land.names[name].text}</text>
-    for other, place in chart.places key other {
-      if place == name and other != name {
-        <text class="alias" y="31">"or {land.names[other].text}"</text>
+    <g transform={ink.translate(drawing.name_shifts[name])}>
+      <text class="name" y={@hand.name_baseline} font-size={@hand.name_size}>
+        {land.names[name].text}
+      </text>
+      for other, place in chart.places key other {
+        if place == name and other != name {
+          <text class="alias" y={@hand.alias_baseline} font-size={@hand.alias_size}>
+            "or {land.names[other].text}"
+          </text>
+        }
       }
-    }
+    </g>
   </g>
 }
