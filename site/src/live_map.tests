@@ -219,3 +219,19 @@ test "on a phone the zoom buttons cover none of the parchment, zoomed or not" {
     }
   }
 }
+
+test "Tab goes from each town straight to the next, and stops on nothing else in the map" {
+  set_time_limit(120s)
+  tab = open_game()
+
+  // Measuring moves the test to Chromium, which has its own idea of what Tab stops on.
+  expect tab.bounding_box(css(".map")).width > 0.0
+  tab.focus(css(".zoomable-frame"))
+  for town in tab.texts(css(".town .name")) {
+    tab.press("tab")
+    expect tab.is_focused("Travel to {town}")
+  }
+
+  tab.press("tab")
+  expect tab.is_focused("Zoom in")
+}
