@@ -34,10 +34,12 @@ fn go(chosen: Goal) {
   if is_under_way { game.halt() } else { game.head_for(aim(chosen)) }
 }
 
-// A road or a town, which she can be sent to. A click ends the preview of the way there.
+// A road or a town, which she can be sent to. A click ends the preview of the way there. Without
+// its tabindex, Chromium would stop on it at a Tab, since it listens for the focus.
 view Target(goal: Goal, edit hovered: Goal?, children: view()) {
   <g
     role="presentation"
+    tabindex="-1"
     on.click={
       @hovered = none
       go(goal)
