@@ -1,4 +1,4 @@
-import test_tabs { BrowserTab, css, wait }
+import test_tabs { BoundingBox, BrowserTab, css, wait }
 import ./geometry { distance }
 import ./page_helpers { open_game, points_in, tallies, town_at, visit, whereabouts }
 import ./world
@@ -114,4 +114,44 @@ test "the journal has the latest journey on top" {
 test "nothing that's pressed at random breaks the page" {
   set_time_limit(120s)
   open_game().run_random_steps(60)
+}
+
+fn picture(tab: BrowserTab) -> BoundingBox { tab.bounding_box(css(".map")) }
+
+// Whether a town and its name are inside the frame, and not under the buttons.
+fn is_in_view(tab: BrowserTab, town: Str) -> Bool {
+  (box, frame) = (tab.bounding_box("Travel to {town}"), tab.bounding_box(css(".zoomable-frame")))
+  frame.x <= box.x
+    and box.x + box.width <= frame.x + frame.width
+    and frame.y <= box.y
+    and box.y + box.height <= frame.y + frame.height
+    and not box.overlaps(tab.bounding_box(css(".zoomable-buttons")))
+}
+
+fn tab_to(tab: BrowserTab, town: Str) {
+  tab.press("tab")
+  wait(0.5s)
+  expect tab.is_focused("Travel to {town}")
+}
+
+test "tabbing to Dunmarrow on a zoomed map brings it into view, and the whole map stays still" {
+  set_time_limit(120s)
+  tab = open_game()
+  towns = tab.texts(css(".town .name"))
+  for _ in 0..2 { tab.click("Zoom in") }
+  wait(1s)
+  zoomed = picture(tab)
+  tab.focus(css(".zoomable-frame"))
+  for town in towns[..5] { tab_to(tab, town) }
+  expect is_in_view(tab, "Dunmarrow") and picture(tab).width.is_near(zoomed.width, 0.01)
+  expect whereabouts(tab)[0] == "Velm" and tallies(tab)[0] == "0"
+
+  tab.click("Show all")
+  wait(1s)
+  whole = picture(tab)
+  tab.focus(css(".zoomable-frame"))
+  for town in towns {
+    tab_to(tab, town)
+    expect picture(tab) == whole
+  }
 }
