@@ -1,6 +1,8 @@
 import test_tabs { BoundingBox, BrowserTab, css, wait }
 import ./geometry { distance }
-import ./page_helpers { open_game, points_in, tallies, town_at, visit, whereabouts }
+import ./page_helpers {
+  open_game, open_saved, points_in, quick_win, tallies, town_at, visit, whereabouts,
+}
 import ./world
 
 with test_tabs
@@ -154,4 +156,43 @@ test "tabbing to Dunmarrow on a zoomed map brings it into view, and the whole ma
     tab_to(tab, town)
     expect picture(tab) == whole
   }
+}
+
+test "tabbing pans just when a town isn't wholly in view, on any screen and at any zoom" {
+  set_time_limit(180s)
+  (width, height, zooms) =
+    each((1280, 800, 1), (1280, 800, 2), (390, 800, 2), (1900, 650, 1), (1000, 1100, 2))
+  tab = open_saved(1, quick_win[..15])
+  tab.resize(width, height)
+  for _ in 0..zooms { tab.click("Zoom in") }
+  wait(1s)
+  tab.focus(css(".zoomable-frame"))
+  for town in tab.texts(css(".town .name")) {
+    (before, was_in_view) = (picture(tab), is_in_view(tab, town))
+    tab_to(tab, town)
+    expect is_in_view(tab, town) and picture(tab).width.is_near(before.width, 0.01)
+    expect (picture(tab) == before) == was_in_view
+  }
+}
+
+test "a click on a town whose name is cut off pans nothing" {
+  set_time_limit(120s)
+  tab = open_game()
+  tab.click("Zoom in")
+  wait(1s)
+
+  // The map is dragged until the frame's left edge runs through Farrow's name.
+  (frame, name) = (css(".zoomable-frame"), css(".town .name", text: "Farrow"))
+  tab.point_at(frame, 700.0, 20.0)
+  tab.pointer_down()
+  tab.point_at(frame, 700.0 + tab.bounding_box(frame).x - tab.bounding_box(name).x - 20.0, 20.0)
+  wait(1s)
+  tab.pointer_up()
+  wait(1s)
+  expect not is_in_view(tab, "Farrow")
+
+  before = picture(tab)
+  tab.click("Travel to Farrow")
+  wait(8s)
+  expect whereabouts(tab)[0] == "Farrow" and picture(tab) == before
 }
