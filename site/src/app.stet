@@ -1,8 +1,8 @@
-import extra/zoomable { Zoomable }
 import ./ending { Ending }
 import ./game
 import ./journal_page { JournalPage }
 import ./live_map { LiveMap }
+import ./map_frame { MapFrame }
 import ./merchants { Merchants }
 import ./new_map { NewMap }
 import ./porthole { Porthole }
@@ -39,7 +39,7 @@ view Table() {
 
   <main class="table">
     <div class="parchment">
-      <Zoomable label="The parchment" most={4.0} fills={true}><LiveMap picked={@picked}/></Zoomable>
+      <MapFrame><LiveMap picked={@picked}/></MapFrame>
     </div>
     <aside>
       <Porthole/>

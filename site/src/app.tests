@@ -118,7 +118,11 @@ test "nothing that's pressed at random breaks the page" {
   open_game().run_random_steps(60)
 }
 
-fn picture(tab: BrowserTab) -> BoundingBox { tab.bounding_box(css(".map")) }
+// Where the map is, from the corner of its frame.
+fn picture(tab: BrowserTab) -> BoundingBox {
+  (map, frame) = (tab.bounding_box(css(".map")), tab.bounding_box(css(".zoomable-frame")))
+  BoundingBox { ..map, x: map.x - frame.x, y: map.y - frame.y }
+}
 
 // Whether a town and its name are inside the frame, and not under the buttons.
 fn is_in_view(tab: BrowserTab, town: Str) -> Bool {
@@ -161,7 +165,7 @@ test "tabbing to Dunmarrow on a zoomed map brings it into view, and the whole ma
 test "tabbing pans just when a town isn't wholly in view, on any screen and at any zoom" {
   set_time_limit(180s)
   (width, height, zooms) =
-    each((1280, 800, 1), (1280, 800, 2), (390, 800, 2), (1900, 650, 1), (1000, 1100, 2))
+    each((1280, 800, 1), (800, 390, 2), (390, 800, 2), (1900, 650, 1), (1000, 1100, 2))
   tab = open_saved(1, quick_win[..15])
   tab.resize(width, height)
   for _ in 0..zooms { tab.click("Zoom in") }
@@ -171,7 +175,14 @@ test "tabbing pans just when a town isn't wholly in view, on any screen and at a
     (before, was_in_view) = (picture(tab), is_in_view(tab, town))
     tab_to(tab, town)
     expect is_in_view(tab, town) and picture(tab).width.is_near(before.width, 0.01)
-    expect (picture(tab) == before) == was_in_view
+    after = picture(tab)
+    expect (after.x.is_near(before.x, 0.01) and after.y.is_near(before.y, 0.01)) == was_in_view
+
+    // The map isn't pulled in from the frame's edge, and the page isn't scrolled away from the
+    // town.
+    box = tab.bounding_box("Travel to {town}")
+    expect after.x < 0.01 and after.y < 0.01
+    expect was_in_view or 0.0 <= box.y <= F64(height) - box.height
   }
 }
 
