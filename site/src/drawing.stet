@@ -32,7 +32,13 @@ pub data Drawing {
 
 // The towns go where the chart puts them, and the real landscape is stretched to fit round them.
 // If her pin is to be shown, the lettering keeps clear of it at the name `here`.
-pub fn draw(land: World, real: Landscape, chart: Chart, hand: Hand = :fine, here: Int? = none) -> Drawing {
+pub fn draw(
+  land: World,
+  real: Landscape,
+  chart: Chart,
+  hand: Hand = :fine,
+  here: Int? = none,
+) -> Drawing {
   claim result.towns.size == chart.places.size
   claim every a in 0..chart.places.size {
     every b in 0..chart.places.size {

@@ -31,8 +31,10 @@ test "travel brings the inked coast to within a day of the real one" {
 // Every point of a drawing that bends with it.
 fn points_of(drawing: Drawing) -> List<Point> {
   Landscape { graticule, coasts, rivers, peaks, trees } = drawing.landscape
-  lines =
-    [drawing.towns, drawing.name_shifts, drawing.days_shifts, drawing.edge, peaks, trees] + graticule + coasts + rivers
+  lines = [drawing.towns, drawing.name_shifts, drawing.days_shifts, drawing.edge, peaks, trees]
+    + graticule
+    + coasts
+    + rivers
   lines.flat_map(line => line) + [drawing.margins.rose, drawing.margins.scale_bar]
 }
 

@@ -1,10 +1,10 @@
-// These measure the lettering as the browser draws it.
+// These measure the lettering as the browser draws it, and then by a model of that.
 import test_tabs { BoundingBox, BrowserTab, css, wait }
 import ./drawing { Drawing }
 import ./expedition { Expedition }
 import ./helpers { hunt }
 import ./landscape
-import ./page_helpers { open_game, open_saved, visit }
+import ./page_helpers { open_game, open_saved, quick_win, visit }
 import ./world { Seed }
 
 fn name_box(tab: BrowserTab, town: Str) -> BoundingBox {
@@ -186,7 +186,7 @@ test "where a name has no clear spot, it takes the one that's least covered" {
 
 test "the lettering is enlarged while the window is narrow" with test_tabs {
   set_time_limit(120s)
-  tab = open_saved(1, [10, 22, 21, 18, 19, 2, 0, 0, 1, 15, 14, 17])
+  tab = open_saved(1, quick_win[..12])
   for (width, name_size, alias_size, disc_size) in [
     (390, 23.0, 17.0, 26.6), (1280, 16.5, 12.0, 19.0),
   ] {

@@ -30,7 +30,13 @@ pub view MapFrame(children: view()) {
     window.scroll_by(top: panned.y + (panned.height - F64(Window.size().1)) / 2.0)
   }
 
-  <Zoomable label="The parchment" most={most_zoom} fills={true} zoom={edit @shown} on.focusin={follow_focus()}>
+  <Zoomable
+    label="The parchment"
+    most={most_zoom}
+    fills={true}
+    zoom={edit @shown}
+    on.focusin={follow_focus()}
+  >
     children()
   </Zoomable>
 }
@@ -58,4 +64,6 @@ fn is_inside(inner: Rect, outer: Rect) -> Bool {
     and outer.y <= inner.y <= outer.y + outer.height - inner.height
 }
 
-fn box_of(selector: Str) -> Rect { page.rect(selector) else panic("the frame has all its parts") }
+fn box_of(selector: Str) -> Rect {
+  page.rect(selector) else panic("the frame has all its parts")
+}
