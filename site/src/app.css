@@ -20,6 +20,23 @@ nav button { flex: 1; }
 .tallies dt { color: var(--faded); font-size: 0.85rem; }
 .tallies dd { margin: 0; font-size: 1.3rem; line-height: 1.2; color: var(--gold); }
 
+/* This line takes its width from the tallies and keeps room for her best, so it can't move the map. */
+.targets {
+  contain: inline-size;
+  display: grid;
+  grid-template-columns: auto auto 5.6em;
+  justify-content: space-between;
+  margin: 0;
+  border-top: 1px solid var(--border);
+  font-size: min(0.85rem, 4vw);
+  line-height: 1.3;
+  white-space: nowrap;
+}
+.targets div { display: flex; gap: 0.3em; }
+.targets div:nth-child(3) { justify-content: end; }
+.targets dt { color: var(--faded); font-size: 1em; }
+.targets dd { margin: 0; color: var(--gold); }
+
 .table { display: grid; grid-template: minmax(0, 1fr) auto / minmax(0, 1fr) 20.5rem; gap: 0.6rem 1.25rem; }
 .parchment { min-height: 0; }
 aside { grid-row: span 2; display: flex; flex-direction: column; gap: 0.6rem; min-height: 0; }
@@ -32,7 +49,8 @@ aside { grid-row: span 2; display: flex; flex-direction: column; gap: 0.6rem; mi
   hgroup { flex-basis: 100%; }
   h1 { font-size: 1.5rem; }
   hgroup p { font-size: 0.9rem; }
-  .tallies { flex: 1; justify-content: space-between; gap: 0.75rem; white-space: nowrap; }
+  .progress { flex: 1; }
+  .tallies { justify-content: space-between; gap: 0.75rem; white-space: nowrap; }
   .tallies dd { font-size: 1.1rem; }
   nav { flex: 1; }
 

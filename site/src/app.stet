@@ -17,7 +17,7 @@ view Page() {
         <h1>"The Hearsay Map"</h1>
         <p>"Some of the merchants exaggerated. Travel their roads until the map is true."</p>
       </hgroup>
-      <Tallies/>
+      <div class="progress"><Tallies/><Targets/></div>
       <nav>
         <button on.click={if game.is_comparing { game.return_to_road() } else { game.compare() }}>
           if game.is_comparing { "Back to the road" } else { "Compare maps" }
@@ -59,5 +59,12 @@ view Tallies() {
     <div><dt>"Days gone"</dt><dd>"{game.expedition.days_gone()}"</dd></div>
     <div><dt>"Tall tales caught"</dt><dd>"{@tales.found} of {@tales.total}"</dd></div>
     <div><dt>"Twin towns merged"</dt><dd>"{@towns.found} of {@towns.total}"</dd></div>
+  </dl>
+}
+
+view Targets() {
+  <dl class="targets">
+    <div><dt>"Map"</dt><dd>"{game.land.seed}"</dd></div>
+    <div><dt>"Fewest possible"</dt><dd>"{game.fewest_days}"</dd></div>
   </dl>
 }

@@ -1,7 +1,7 @@
 import test_tabs { BoundingBox, BrowserTab, css, wait }
 import ./geometry { distance }
 import ./page_helpers {
-  open_game, open_saved, points_in, quick_win, tallies, town_at, visit, whereabouts,
+  open_game, open_saved, points_in, quick_win, tallies, targets, town_at, visit, whereabouts,
 }
 import ./world
 
@@ -15,6 +15,18 @@ test "the first map shows every name, and the days that each merchant told" {
   expect tallies(tab) == ["0", "0 of 7", "0 of 3"]
   expect whereabouts(tab) == ["Velm", "The town of the blue dome"]
   expect tab.texts(css(".roads-out strong")) == ["Kessock", "Farrow", "Jorvale", "Yarrow", "Corvo"]
+}
+
+test "from day 0 the page gives the map's number and its fewest days" {
+  (seed, fewest) = each((1, 103), (3, 95), (13, 133), (57, 67), (9999, 97))
+  expect targets(open_saved(seed, [])) == ["Map {seed}", "Fewest possible {fewest}"]
+}
+
+test "the fewest days don't change as she travels, and follow a change of map" {
+  tab = open_saved(1, [20, 17, 2])
+  expect targets(tab) == ["Map 1", "Fewest possible 103"]
+  tab.store(:local, "expedition", `{"seed":57,"roads":[]}`)
+  expect targets(tab) == ["Map 57", "Fewest possible 67"]
 }
 
 test "an exaggerated road ends early, and from then on shows its true length" {

@@ -5,6 +5,7 @@ import ./drawing { Drawing }
 import ./landscape
 import ./lettering { Hand }
 import ./route { Goal }
+import ./shortest { Guide }
 import ./world { Seed }
 
 const walking_ms_a_day = 420.0
@@ -25,6 +26,9 @@ live saved = storage.slot("expedition", Saved {}, on.outside_change: catch_up())
 
 pub var land = world.generate(@saved.value.seed)
 pub var expedition = @land.replay(@saved.value.roads)
+
+pub live guide = Guide(@land)
+pub live fewest_days = @guide.fewest_days()
 
 pub var hand = hand_for_screen()
 

@@ -46,6 +46,8 @@ pub const quick_win: List<Int> = [10, 22, 21, 18, 19, 2, 0, 0, 1, 15, 14, 17, 20
 
 pub fn tallies(tab: BrowserTab) -> List<Text> { tab.texts(css(".tallies dd")) }
 
+pub fn targets(tab: BrowserTab) -> List<Text> { tab.texts(css(".targets div")) }
+
 pub fn whereabouts(tab: BrowserTab) -> List<Text> { tab.texts(css(".whereabouts > *")) }
 
 // The numbers in a transform or a path, in pairs.
