@@ -5,6 +5,8 @@ h2 { margin: 0.5rem 0 0; color: var(--gold); font-size: 2.3rem; font-style: ital
 h3 { margin: 0.4rem 0 0; font-size: 1.25rem; font-variant: small-caps; font-weight: normal; letter-spacing: 0.04em; }
 p { margin: 0; color: var(--faded); }
 .summary { color: var(--paper); font-size: 1.1rem; }
+.verdict { display: flex; flex-wrap: wrap; justify-content: center; align-items: center; gap: 0.3rem 1rem; margin-top: -0.7rem; font-size: 1.1rem; text-align: center; }
+.verdict p { color: var(--paper); }
 
 .pair { display: grid; grid-template-columns: 1fr 1fr; gap: 1.25rem; }
 figure { margin: 0; }

@@ -6,6 +6,8 @@ import ./ink
 import ./layout
 import ./ledger { Ledger }
 import ./parchment { InkedRoad, InkedTown, Sheet }
+import ./seal
+import ./wax_seal { WaxSeal }
 
 pub view Ending() {
   var shows_truth = false
@@ -25,6 +27,9 @@ pub view Ending() {
       </h2>
       <p class="summary">{summary(game.expedition)}</p>
     </hgroup>
+    if @is_true {
+      <Verdict days={game.expedition.score.days} fewest={game.fewest_days}/>
+    }
     <div class="pair">
       <Plate
         id="first"
@@ -71,6 +76,19 @@ fn summary(expedition: Expedition) -> Text {
   "In {score.days} days she traveled {score.roads} of the {expedition.chart.roads.size} roads, "
     + "caught {tales} and merged {twins} of twins."
     + (if since > 0 { " She has traveled {since} days since." } else { "" })
+}
+
+view Verdict(days: Int, fewest: Int) {
+  <div class="verdict">
+    <p>
+      if days == fewest {
+        "Nobody could have done it sooner."
+      } else {
+        "The shortest way takes {fewest} days, and she took {days - fewest} more."
+      }
+    </p>
+    <WaxSeal seal={seal.award(days, fewest)}/>
+  </div>
 }
 
 view Plate(id: Literal, title: Str, stage: Expedition, shows_truth: Bool) {

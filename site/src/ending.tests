@@ -1,6 +1,7 @@
 import test_tabs { css, wait }
 import ./page_helpers {
-  open_game, open_saved, play_to_the_end, points_in, quick_win, tallies, visit, whereabouts,
+  bronze_on_5, open_game, open_saved, play_to_the_end, points_in, quick_win, silver_on_5,
+  silver_on_57, slow_win, tallies, verdict, visit, whereabouts,
 }
 import ./geometry
 
@@ -141,4 +142,25 @@ test "on a phone each road of the reckoning has two lines with all five facts, a
   expect tab.texts(css(".ledger tbody td"))[..5] == ["Velm to Yarrow", "Oda", "16", "8", "8"]
   tab.type("Sort by", "Days traveled, descending")
   expect tab.texts(css(".ledger tbody td"))[..5] == ["Velm to Korda", "Bram", "9", "9", "0"]
+}
+
+test "the ending sets her score against the fewest days, and names her seal" {
+  set_time_limit(120s)
+  (seed, roads, sentence, metal) = each(
+    (1, quick_win, "Nobody could have done it sooner.", "Gold"),
+    (1, slow_win, "The shortest way takes 103 days, and she took 25 more.", "Bronze"),
+    (1, slow_win + [7], "The shortest way takes 103 days, and she took 25 more.", "Bronze"),
+    (57, silver_on_57, "The shortest way takes 67 days, and she took 1 more.", "Silver"),
+    (5, silver_on_5, "The shortest way takes 100 days, and she took 10 more.", "Silver"),
+    (5, bronze_on_5, "The shortest way takes 100 days, and she took 11 more.", "Bronze"),
+  )
+  expect verdict(open_saved(seed, roads)) == [sentence, "{metal} seal"]
+}
+
+test "until the map is true, comparing shows no seal, no shortest way and no lost days" {
+  set_time_limit(120s)
+  tab = open_saved(1, slow_win[..each(3, 19)])
+  tab.click("Compare maps")
+  expect tab.is_visible("The map so far")
+  expect not ["seal", "shortest", "sooner", "lost"].any(word => tab.screen().contains(word))
 }

@@ -44,6 +44,18 @@ pub fn play_to_the_end(tab: BrowserTab) {
 // A shorter game, which makes the map true in 103 days and ends in Dunmarrow.
 pub const quick_win: List<Int> = [10, 22, 21, 18, 19, 2, 0, 0, 1, 15, 14, 17, 20, 4, 13, 16]
 
+// The roads of `play_to_the_end`.
+pub const slow_win: List<Int> = [
+  20, 17, 2, 19, 18, 21, 22, 10, 5, 14, 15, 1, 0, 13, 16, 16, 13, 0, 5, 4,
+]
+
+// Games on other maps, which take 68, 110 and 111 days.
+pub const silver_on_57: List<Int> = [5, 5, 4, 3, 14, 13, 1, 0, 17, 20, 12]
+pub const silver_on_5: List<Int> = [16, 18, 18, 19, 11, 15, 14, 2, 22, 20, 4, 23, 21, 0, 6, 8]
+pub const bronze_on_5: List<Int> = [0, 6, 6, 0, 21, 20, 4, 23, 22, 2, 14, 15, 11, 19, 18, 8]
+
+pub fn verdict(tab: BrowserTab) -> List<Text> { tab.texts(css(".verdict > *")) }
+
 pub fn tallies(tab: BrowserTab) -> List<Text> { tab.texts(css(".tallies dd")) }
 
 pub fn targets(tab: BrowserTab) -> List<Text> { tab.texts(css(".targets div")) }
