@@ -13,12 +13,19 @@ figure { margin: 0; }
 svg { display: block; width: 100%; }
 .truth { fill: none; stroke: #17509c; stroke-width: 2.5; stroke-linejoin: round; }
 
-.controls { display: flex; flex-wrap: wrap; justify-content: center; gap: 0.75rem 3rem; }
+.controls { display: flex; flex-wrap: wrap; justify-content: center; align-items: center; gap: 0.75rem 3rem; }
 label { display: flex; align-items: center; gap: 0.6rem; white-space: nowrap; }
 .replay input { width: min(18rem, 45vw); }
 
+.stops { display: flex; flex-wrap: wrap; justify-content: center; gap: 0.2rem 0.4rem; max-width: 60rem; margin: 0 auto; padding: 0; list-style: none; }
+.stops li { margin: 0; color: var(--faded); }
+.stops li + li::before { content: "→" / ""; display: inline-block; margin-right: 0.4rem; color: var(--faded); }
+.stops [aria-current="step"] { color: var(--gold); text-decoration: underline; text-underline-offset: 0.25em; }
+
 @media (max-width: 40rem) {
   .pair { grid-template-columns: 1fr; }
+  .replay { flex-basis: 100%; }
+  .replay input { flex: 1; min-width: 0; }
 }
 @media (prefers-reduced-motion: no-preference) {
   .ending { animation: appear 0.8s; }

@@ -1,24 +1,34 @@
 // The first and last maps, side by side.
 import ./drawing
-import ./expedition { Expedition }
+import ./expedition { Expedition, Journey }
 import ./game
 import ./ink
 import ./layout
 import ./ledger { Ledger }
-import ./parchment { InkedRoad, InkedTown, Sheet }
+import ./parchment { Halo, InkedRoad, InkedTown, Sheet, Token }
 import ./seal
 import ./wax_seal { WaxSeal }
 
+table Replay   | title: Str         | slider: Str {
+  her_journeys | "Her journeys"     | "Replay her journeys"
+  shortest_way | "The shortest way" | "Replay the shortest way"
+}
+
 pub view Ending() {
   var shows_truth = false
+  var replay = Replay.her_journeys
 
-  // How many of her latest journeys the second map leaves out.
+  // How many of the latest journeys the second map leaves out.
   var rewound = 0
 
-  live journeys = game.expedition.journeys
+  live is_true = game.expedition.is_map_true()
+  live is_shortest = @is_true and @replay == :shortest_way
+  live journeys = if @is_shortest { game.shortest_way.journeys } else { game.expedition.journeys }
   live journey_count: Int = max(@journeys.size - @rewound, 0)
   live later = game.land.replay(@journeys[..@journey_count].map(journey => journey.road))
-  live is_true = game.expedition.is_map_true()
+  live is_last_map = not @is_shortest and @journey_count == @journeys.size
+
+  fn watch(chosen: Replay) { (@replay, @rewound) = (chosen, 0) }
 
   <main class="ending">
     <hgroup>
@@ -39,8 +49,9 @@ pub view Ending() {
       />
       <Plate
         id="last"
-        title={if @rewound > 0 { "The map on day {@later.days_gone()}" } else { "The last map" }}
+        title={if @is_last_map { "The last map" } else { "The map on day {@later.days_gone()}" }}
         stage={@later}
+        here={@later.here}
         shows_truth={@shows_truth}
       />
     </div>
@@ -49,12 +60,21 @@ pub view Ending() {
         <label>
           <input type="checkbox" checked={edit @shows_truth}/>"Trace the real coast over both"
         </label>
+        <div class="segmented" role="group" aria-label="What the second map replays">
+          for choice in Replay.all {
+            <button aria-pressed={@replay == choice} on.click={watch(choice)}>
+              {choice.title}
+            </button>
+          }
+        </div>
       }
       if not @journeys.is_empty() {
         <label class="replay">
-          "Replay her journeys"
+          {@replay.slider}
           <input
             type="range"
+            key={@replay}
+            aria-valuetext="Day {@later.days_gone()}, at {game.land.names[@later.chart.places[@later.here]].text}"
             min="0"
             max={@journeys.size}
             value={@journey_count}
@@ -63,6 +83,7 @@ pub view Ending() {
         </label>
       }
     </div>
+    if @is_shortest { <Stops journeys={@journeys} taken={@journey_count}/> }
     <Ledger/>
   </main>
 }
@@ -91,8 +112,22 @@ view Verdict(days: Int, fewest: Int) {
   </div>
 }
 
-view Plate(id: Literal, title: Str, stage: Expedition, shows_truth: Bool) {
-  live drawn = drawing.draw(game.land, game.real, stage.chart, game.hand)
+// As in the journal, each stop has the name that the map showed when she set out for it.
+view Stops(journeys: [Journey], taken: Int) {
+  live names = [game.land.home] + journeys.map(journey => journey.to)
+
+  <ol class="stops" aria-label="The stops of the shortest way">
+    for i, name in @names key i {
+      <li aria-current={if i == taken { "step" } else { "false" }}>
+        {game.land.names[name].text}
+      </li>
+    }
+  </ol>
+}
+
+// If there's a `here`, her pin marks that name.
+view Plate(id: Literal, title: Str, stage: Expedition, shows_truth: Bool, here: Int? = none) {
+  live drawn = drawing.draw(game.land, game.real, stage.chart, game.hand, here)
   live astray = game.land.days_astray(layout.spots(stage.chart))
   live places = Set.of(stage.chart.places)
 
@@ -104,9 +139,11 @@ view Plate(id: Literal, title: Str, stage: Expedition, shows_truth: Bool) {
           <InkedRoad chart={stage.chart} index={index} drawing={@drawn}/>
         }
       </g>
+      if here is some(name) { <Halo at={@drawn.towns[name]}/> }
       for name in @places {
         <InkedTown land={game.land} chart={stage.chart} name={name} drawing={@drawn}/>
       }
+      if here is some(name) { <Token at={@drawn.towns[name]} is_resting={true}/> }
       if shows_truth {
         <path class="truth" d={ink.outlines(@drawn.true_coasts(game.land, game.real))}/>
       }

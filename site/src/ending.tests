@@ -1,7 +1,7 @@
 import test_tabs { css, wait }
 import ./page_helpers {
-  bronze_on_5, open_game, open_saved, play_to_the_end, points_in, quick_win, silver_on_5,
-  silver_on_57, slow_win, tallies, verdict, visit, whereabouts,
+  bronze_on_5, marked_town, open_game, open_saved, play_to_the_end, points_in, quick_win,
+  silver_on_5, silver_on_57, slow_win, tallies, verdict, visit, whereabouts,
 }
 import ./geometry
 
@@ -163,4 +163,47 @@ test "until the map is true, comparing shows no seal, no shortest way and no los
   tab.click("Compare maps")
   expect tab.is_visible("The map so far")
   expect not ["seal", "shortest", "sooner", "lost"].any(word => tab.screen().contains(word))
+}
+
+test "the second map replays the shortest way, and watching changes nothing" {
+  set_time_limit(120s)
+  tab = open_saved(57, silver_on_57)
+  (save, reckoning) = (tab.stored(:local, "expedition"), tab.texts(css(".ledger td")))
+  expect tab.count(css(".stops")) == 0
+
+  tab.click("The shortest way")
+  expect tab.texts(css(".stops li")).join(" ")
+    == "Norrow Hesper Norrow Farrow Yarrow Ravello Rushey Wendle Kessock Tamsk Eskel Sarn"
+
+  tab.type("Replay the shortest way", "6")
+  expect tab.texts(css(".plate-last h3")) == ["The map on day 42"]
+    and marked_town(tab) == ["Rushey"]
+  expect tab.texts(css(".stops [aria-current=step]")) == ["Rushey"]
+
+  tab.type("Replay the shortest way", "11")
+  expect tab.texts(css(".plate-last h3")) == ["The map on day 67"]
+  expect tab.has_text(css(".plate-last figcaption"), "14 towns and 0 monsters.")
+
+  expect tallies(tab)[0] == "68" and tab.texts(css(".ledger td")) == reckoning
+  expect tab.stored(:local, "expedition") == save
+  tab.reload()
+  expect tallies(tab)[0] == "68"
+}
+
+test "each replay starts from its own end, and hers marks where she stood" {
+  set_time_limit(120s)
+  tab = open_saved(1, slow_win)
+  expect marked_town(tab) == ["Korda"] and tab.count(css(".plate-first .token")) == 0
+  tab.type("Replay her journeys", "3")
+  expect marked_town(tab) == ["Thole"]
+
+  tab.click("The shortest way")
+  expect tab.value("Replay the shortest way") == "{tab.count(css(".stops li")) - 1}"
+  expect tab.texts(css(".plate-last h3")) == ["The map on day 103"]
+  tab.type("Replay the shortest way", "0")
+  expect marked_town(tab) == ["Velm"]
+
+  tab.click("Her journeys")
+  expect tab.value("Replay her journeys") == "20" and tab.count(css(".stops")) == 0
+  expect tab.texts(css(".plate-last h3")) == ["The last map"]
 }

@@ -29,6 +29,7 @@ pub var expedition = @land.replay(@saved.value.roads)
 
 pub live guide = Guide(@land)
 pub live fewest_days = @guide.fewest_days()
+pub live shortest_way = @guide.shortest_way()
 
 pub var hand = hand_for_screen()
 

@@ -77,7 +77,7 @@ fn measured(tab: BrowserTab, map: Str) -> Print {
     labels[labels.size - 1].words.push(words[i])
   }
 
-  pins = if map == ".map" { tab.bounding_boxes(css(".pin")) } else { [] }
+  pins = if map == ".plate-first" { [] } else { tab.bounding_boxes(css("{map} .pin")) }
   Print { labels, discs: tab.bounding_boxes(css("{map} .days circle")), pins }
 }
 

@@ -2,8 +2,7 @@
 import ./drawing
 import ./game
 import ./geometry { Point }
-import ./ink
-import ./parchment { InkedRoad, InkedTown, Sheet }
+import ./parchment { Halo, InkedRoad, InkedTown, Sheet, Token }
 import ./route { Goal }
 
 live chart = game.expedition.chart
@@ -92,16 +91,11 @@ pub view LiveMap(picked: Int?) {
         </Target>
       }
     </g>
-    <circle class="halo" r="23" cy="-5" transform={ink.translate(@token)}/>
+    <Halo at={@token}/>
     for name in 0..@chart.places.size {
       if not is_inked(name) { continue }
       <Target goal={:town(name)} hovered={edit @hovered}><Town name={name}/></Target>
     }
-    <g class="token" class.resting={game.walk is none} transform={ink.translate(@token)}>
-      <g class="pin">
-        <path d="M0 0C-3-8-9-11-9-18A9 9 0 0 1 9-18C9-11 3-8 0 0Z"/>
-        <circle cy="-18" r="3.4"/>
-      </g>
-    </g>
+    <Token at={@token} is_resting={game.walk is none}/>
   </svg>
 }

@@ -73,6 +73,12 @@ pub fn points_of(take text: Text) -> List<Point> {
   List.filled_by(numbers.size / 2, i => geometry.point(numbers[2 * i], numbers[2 * i + 1]))
 }
 
+// The town that her pin marks on the second map of the ending.
+pub fn marked_town(tab: BrowserTab) -> List<Text> {
+  spot = tab.attribute(css(".plate-last .token"), "transform") else ""
+  tab.texts(css(".plate-last .town[transform='{spot}'] .name"))
+}
+
 pub fn town_at(tab: BrowserTab, town: Str) -> Point {
   points_in(tab, "[aria-label='Travel to {town}']", "transform")[0]
 }

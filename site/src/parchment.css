@@ -38,3 +38,12 @@ text { text-anchor: middle; fill: var(--ink); }
   stroke-linejoin: round;
 }
 .alias { fill: var(--vermilion); }
+
+.halo { fill: #fff8e0; fill-opacity: 0.55; stroke: var(--vermilion); stroke-width: 1.5; }
+.token, .halo { pointer-events: none; }
+.pin { transition: translate 0.25s; }
+.pin path { fill: var(--vermilion); stroke: #5c1508; }
+.pin circle { fill: #fff3d2; }
+
+/* In a town, the pin rises clear of the roofs. */
+.resting .pin { translate: 0 -25px; }

@@ -106,3 +106,17 @@ pub view InkedTown(land: World, chart: Chart, name: Int, drawing: Drawing, ...g)
     </g>
   </g>
 }
+
+// These two mark where she is. The halo goes under the towns, and the token over them.
+pub view Halo(at: Point) {
+  <circle class="halo" r="23" cy="-5" transform={ink.translate(at)}/>
+}
+
+pub view Token(at: Point, is_resting: Bool) {
+  <g class="token" class.resting={is_resting} transform={ink.translate(at)}>
+    <g class="pin">
+      <path d="M0 0C-3-8-9-11-9-18A9 9 0 0 1 9-18C9-11 3-8 0 0Z"/>
+      <circle cy="-18" r="3.4"/>
+    </g>
+  </g>
+}
