@@ -13,6 +13,8 @@
   --faded: #c2ad88;
   --gold: #ecc463;
   --vermilion: #b5361c;
+  --road-taken: #e4502f;
+  --road-better: #2f9e6b;
 }
 
 /* The page is always dark, and the look's grays are warmed to match the desk. */

@@ -10,12 +10,18 @@ p { margin: 0; color: var(--faded); }
 
 .pair { display: grid; grid-template-columns: 1fr 1fr; gap: 1.25rem; }
 figure { margin: 0; }
-svg { display: block; width: 100%; }
+
+/* On a low screen, a map leaves room for its caption and its legend. */
+svg { display: block; width: 100%; max-height: max(100dvh - 9rem, 12rem); }
 .truth { fill: none; stroke: #17509c; stroke-width: 2.5; stroke-linejoin: round; }
+#second-map { outline: none; }
+.taken :global(.glow) { stroke: var(--road-taken); stroke-width: 18; stroke-opacity: 0.7; }
+.better :global(.glow) { stroke: var(--road-better); stroke-width: 18; stroke-opacity: 0.8; stroke-linecap: butt; stroke-dasharray: 11 6; }
 
 .controls { display: flex; flex-wrap: wrap; justify-content: center; align-items: center; gap: 0.75rem 3rem; }
 label { display: flex; align-items: center; gap: 0.6rem; white-space: nowrap; }
-.replay input { width: min(18rem, 45vw); }
+.replay { width: min(29rem, 100%); }
+.replay input { flex: 1; min-width: 0; }
 
 .stops { display: flex; flex-wrap: wrap; justify-content: center; gap: 0.2rem 0.4rem; max-width: 60rem; margin: 0 auto; padding: 0; list-style: none; }
 .stops li { margin: 0; color: var(--faded); }
@@ -24,8 +30,6 @@ label { display: flex; align-items: center; gap: 0.6rem; white-space: nowrap; }
 
 @media (max-width: 40rem) {
   .pair { grid-template-columns: 1fr; }
-  .replay { flex-basis: 100%; }
-  .replay input { flex: 1; min-width: 0; }
 }
 @media (prefers-reduced-motion: no-preference) {
   .ending { animation: appear 0.8s; }

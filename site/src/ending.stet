@@ -5,8 +5,10 @@ import ./game
 import ./ink
 import ./layout
 import ./ledger { Ledger }
+import ./lost_days { Legend, LostDays }
 import ./parchment { Halo, InkedRoad, InkedTown, Sheet, Token }
 import ./seal
+import ./shortest { Loss }
 import ./wax_seal { WaxSeal }
 
 table Replay   | title: Str         | slider: Str {
@@ -21,14 +23,28 @@ pub view Ending() {
   // How many of the latest journeys the second map leaves out.
   var rewound = 0
 
+  // The line of her lost days that was chosen, by its journey. It counts for more than `rewound`.
+  var picked_journey: Int? = none
+
   live is_true = game.expedition.is_map_true()
   live is_shortest = @is_true and @replay == :shortest_way
   live journeys = if @is_shortest { game.shortest_way.journeys } else { game.expedition.journeys }
-  live journey_count: Int = max(@journeys.size - @rewound, 0)
+  live losses: List<Loss> = if @is_true { game.losses } else { [] }
+  live picked: Loss? = @losses.first_where(loss => loss.journey == @picked_journey)
+  live journey_count: Int = @picked?.journey else max(@journeys.size - @rewound, 0)
   live later = game.land.replay(@journeys[..@journey_count].map(journey => journey.road))
   live is_last_map = not @is_shortest and @journey_count == @journeys.size
 
-  fn watch(chosen: Replay) { (@replay, @rewound) = (chosen, 0) }
+  fn watch(chosen: Replay, left_out: Int = 0) {
+    (@replay, @rewound, @picked_journey) = (chosen, left_out, none)
+  }
+
+  fn pick(loss: Loss) {
+    watch(:her_journeys)
+    @picked_journey = loss.journey
+    Window.focus("second-map")
+    Window.scroll_into_view("second-map")
+  }
 
   <main class="ending">
     <hgroup>
@@ -47,13 +63,17 @@ pub view Ending() {
         stage={game.land.set_out()}
         shows_truth={@shows_truth}
       />
-      <Plate
-        id="last"
-        title={if @is_last_map { "The last map" } else { "The map on day {@later.days_gone()}" }}
-        stage={@later}
-        here={@later.here}
-        shows_truth={@shows_truth}
-      />
+      <div id="second-map" tabindex="-1">
+        <Plate
+          id="last"
+          title={if @is_last_map { "The last map" } else { "The map on day {@later.days_gone()}" }}
+          stage={@later}
+          here={@later.here}
+          picked={@picked}
+          shows_truth={@shows_truth}
+        />
+        if @picked is some(loss) { <Legend loss={loss}/> }
+      </div>
     </div>
     <div class="controls">
       if @is_true {
@@ -78,12 +98,13 @@ pub view Ending() {
             min="0"
             max={@journeys.size}
             value={@journey_count}
-            on.input={@rewound = @journeys.size - value}
+            on.input={watch(@replay, left_out: @journeys.size - value)}
           />
         </label>
       }
     </div>
     if @is_shortest { <Stops journeys={@journeys} taken={@journey_count}/> }
+    if not @losses.is_empty() { <LostDays losses={@losses} picked={@picked} on.pick={pick(value)}/> }
     <Ledger/>
   </main>
 }
@@ -125,8 +146,8 @@ view Stops(journeys: [Journey], taken: Int) {
   </ol>
 }
 
-// If there's a `here`, her pin marks that name.
-view Plate(id: Literal, title: Str, stage: Expedition, shows_truth: Bool, here: Int? = none) {
+// If there's a `here`, her pin marks that name. A `picked` loss has its two roads picked out.
+view Plate(id: Literal, title: Str, stage: Expedition, shows_truth: Bool, here: Int? = none, picked: Loss? = none) {
   live drawn = drawing.draw(game.land, game.real, stage.chart, game.hand, here)
   live astray = game.land.days_astray(layout.spots(stage.chart))
   live places = Set.of(stage.chart.places)
@@ -136,7 +157,7 @@ view Plate(id: Literal, title: Str, stage: Expedition, shows_truth: Bool, here: 
       <Sheet id={id} drawing={@drawn}/>
       <g class="roads">
         for index in 0..stage.chart.roads.size {
-          <InkedRoad chart={stage.chart} index={index} drawing={@drawn}/>
+          <InkedRoad chart={stage.chart} index={index} drawing={@drawn} class.taken={picked?.road == index} class.better={picked?.better_road == index}/>
         }
       </g>
       if here is some(name) { <Halo at={@drawn.towns[name]}/> }

@@ -27,9 +27,10 @@ live saved = storage.slot("expedition", Saved {}, on.outside_change: catch_up())
 pub var land = world.generate(@saved.value.seed)
 pub var expedition = @land.replay(@saved.value.roads)
 
-pub live guide = Guide(@land)
+live guide = Guide(@land)
 pub live fewest_days = @guide.fewest_days()
 pub live shortest_way = @guide.shortest_way()
+pub live losses = @guide.losses(@expedition.journeys.map(journey => journey.road))
 
 pub var hand = hand_for_screen()
 

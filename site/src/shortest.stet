@@ -95,3 +95,42 @@ pub fn Guide.shortest_way(self) -> Expedition {
   while not stage.is_map_true() { _ = stage.travel(@best_road(stage)) }
   stage
 }
+
+// A journey that lost `days`, and a road that would have lost none. `journey` is how many came
+// before it, and `day` is when she set out. The names are those that were on the map then.
+pub data Loss {
+  journey: Int,
+  day: Int,
+  days: Int,
+  from: Int,
+  road: Int,
+  to: Int,
+  better_road: Int,
+  better_to: Int,
+}
+
+// The journeys that lost any days, in a game of these roads.
+pub fn Guide.losses(self, roads: [Int]) -> List<Loss> {
+  var stage = @land.set_out(), losses = List<Loss>()
+  for road in roads {
+    if not stage.can_take(road) { break }
+    if not stage.is_map_true() and @days_lost(stage, road) > 0 { losses.push(@loss(stage, road)) }
+    _ = stage.travel(road)
+  }
+
+  losses
+}
+
+fn Guide.loss(self, stage: Expedition, road: Int) -> Loss {
+  (chart, better_road) = (stage.chart, @best_road(stage))
+  Loss {
+    journey: stage.journeys.size,
+    day: stage.days_gone(),
+    days: @days_lost(stage, road),
+    from: chart.places[stage.here],
+    road,
+    to: chart.places[chart.far_end(road, stage.here)],
+    better_road,
+    better_to: chart.places[chart.far_end(better_road, stage.here)],
+  }
+}

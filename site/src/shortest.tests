@@ -76,6 +76,28 @@ test "the days still needed are the slow model's, late in a real game" {
   }
 }
 
+test "each journey's lost days are the slow model's, in a small world" (seed: u16) {
+  set_time_limit(120s)
+  land = small_world(seed)
+  played = wander(land, 12, seed)
+  roads = played.journeys.map(journey => journey.road)
+  var expected = List<(Int, Int, Int, Int)>()
+  for i, journey in played.journeys {
+    (before, after) = (land.replay(roads[..i]), land.replay(roads[..i + 1]))
+    lost = journey.days + slow_days_needed(after) - slow_days_needed(before)
+    if not before.is_map_true() and lost != 0 { expected.push((i, lost, journey.from, journey.to)) }
+  }
+
+  losses = Guide(land).losses(roads)
+  expect losses.map(loss => (loss.journey, loss.days, loss.from, loss.to)) == expected
+  for loss in losses {
+    before = land.replay(roads[..loss.journey])
+    better = land.replay(roads[..loss.journey] + [loss.better_road])
+    expect better.journeys[loss.journey].to == loss.better_to and loss.day == before.days_gone()
+    expect better.days_gone() + slow_days_needed(better) == loss.day + slow_days_needed(before)
+  }
+}
+
 // Whether a map's shortest way makes it true in just the fewest days. slow/every_map.sh asks this
 // of every map.
 fn has_exact_way(seed: Seed) -> Bool {
