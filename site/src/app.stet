@@ -7,6 +7,7 @@ import ./merchants { Merchants }
 import ./new_map { NewMap }
 import ./porthole { Porthole }
 import ./roads_out { RoadsOut, Whereabouts }
+import ./shelf
 
 view Page() {
   var is_choosing_map = false
@@ -66,5 +67,8 @@ view Targets() {
   <dl class="targets">
     <div><dt>"Map"</dt><dd>"{game.land.seed}"</dd></div>
     <div><dt>"Fewest possible"</dt><dd>"{game.fewest_days}"</dd></div>
+    if shelf.atlas.best(game.land.seed) is some(best) {
+      <div><dt>"Her best"</dt><dd>"{best}"</dd></div>
+    }
   </dl>
 }

@@ -104,7 +104,9 @@ pub view Ending() {
       }
     </div>
     if @is_shortest { <Stops journeys={@journeys} taken={@journey_count}/> }
-    if not @losses.is_empty() { <LostDays losses={@losses} picked={@picked} on.pick={pick(value)}/> }
+    if not @losses.is_empty() {
+      <LostDays losses={@losses} picked={@picked} on.pick={pick(value)}/>
+    }
     <Ledger/>
   </main>
 }
@@ -147,7 +149,14 @@ view Stops(journeys: [Journey], taken: Int) {
 }
 
 // If there's a `here`, her pin marks that name. A `picked` loss has its two roads picked out.
-view Plate(id: Literal, title: Str, stage: Expedition, shows_truth: Bool, here: Int? = none, picked: Loss? = none) {
+view Plate(
+  id: Literal,
+  title: Str,
+  stage: Expedition,
+  shows_truth: Bool,
+  here: Int? = none,
+  picked: Loss? = none,
+) {
   live drawn = drawing.draw(game.land, game.real, stage.chart, game.hand, here)
   live astray = game.land.days_astray(layout.spots(stage.chart))
   live places = Set.of(stage.chart.places)
@@ -157,7 +166,13 @@ view Plate(id: Literal, title: Str, stage: Expedition, shows_truth: Bool, here: 
       <Sheet id={id} drawing={@drawn}/>
       <g class="roads">
         for index in 0..stage.chart.roads.size {
-          <InkedRoad chart={stage.chart} index={index} drawing={@drawn} class.taken={picked?.road == index} class.better={picked?.better_road == index}/>
+          <InkedRoad
+            chart={stage.chart}
+            index={index}
+            drawing={@drawn}
+            class.taken={picked?.road == index}
+            class.better={picked?.better_road == index}
+          />
         }
       </g>
       if here is some(name) { <Halo at={@drawn.towns[name]}/> }

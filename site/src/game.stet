@@ -1,11 +1,14 @@
 // The state of the page: which world it is, where she has been, and what's moving.
 import json { Json }
 import storage
+import ./atlas { Entry }
 import ./drawing { Drawing }
 import ./landscape
 import ./lettering { Hand }
 import ./route { Goal }
+import ./shelf
 import ./shortest { Guide }
+import ./sketch
 import ./world { Seed }
 
 const walking_ms_a_day = 420.0
@@ -185,7 +188,10 @@ pub fn start(seed: Seed) {
 }
 
 // Another tab has played on.
-fn catch_up() { resume(copy @saved.value) }
+fn catch_up() {
+  resume(copy @saved.value)
+  update_atlas()
+}
 
 // Drops whatever is under way, and takes up another game.
 fn resume(game: Saved) {
@@ -199,4 +205,22 @@ fn resume(game: Saved) {
 
 fn save() {
   @saved.set(Saved { seed: @land.seed, roads: @expedition.journeys.map(journey => journey.road) })
+  update_atlas()
+}
+
+// A finished save may be older than the atlas.
+task enter_saved_game { update_atlas() }
+
+fn update_atlas() {
+  if @expedition.is_map_true() {
+    coast = sketch.of(@real.coasts)
+    shelf.enter(Entry {
+      seed: @land.seed,
+      best: @expedition.score.days,
+      fewest: @fewest_days,
+      coast,
+    })
+  }
+
+  shelf.store_entries()
 }

@@ -1,6 +1,6 @@
 import test_tabs { BrowserTab, css, wait }
 import ./page_helpers {
-  bronze_on_5, marked_town, open_saved, quick_win, silver_on_57, slow_win, tallies, verdict,
+  bronze_on_5, marked_town, open_saved, quick_win, silver_on_57, slow_win, store_save, tallies, verdict,
 }
 import ./world
 
@@ -57,7 +57,7 @@ test "choosing a line shows that moment of her journeys, with the two roads told
     == ["She took Velm to Farrow.", "Velm to Kessock would have lost none."]
 
   // The moment stays if she travels on in another tab, and goes when something else is replayed.
-  tab.store(:local, "expedition", "\{\"seed\":1,\"roads\":{slow_win + [7]}}")
+  store_save(tab, 1, slow_win + [7])
   expect tallies(tab)[0] == "133" and tab.texts(css(".plate-last h3")) == ["The map on day 48"]
   if each(false, true) {
     tab.click("The shortest way")

@@ -3,7 +3,7 @@
 //
 //     Oda:    Velm-Yarrow 16 (really 8), Velm-Corvo 11 (6), Farrow-Thole 11 (7), Sarn-Ulver 14 (7)
 //     Cosimo: Farrow-Ansk 11 (7), Durazzo-Ansk 10 (6), Dunmarrow-Brannock 10 (5)
-import test_tabs { BrowserTab, css, open_blank_tab, open_tab, wait }
+import test_tabs { BrowserTab, becomes_true, css, open_blank_tab, open_tab, wait }
 import ./geometry { Point }
 
 // A low frame rate keeps the tests quick.
@@ -16,11 +16,23 @@ pub fn open_game() -> BrowserTab {
 // Opens a game on any map, after these roads.
 pub fn open_saved(seed: Int, roads: [Int]) -> BrowserTab {
   tab = open_blank_tab()
-  taken = roads.map(road => "{road}").join(",")
-  tab.store(:local, "expedition", "\{\"seed\":{seed},\"roads\":[{taken}]}")
+  store_save(tab, seed, roads)
   tab.visit("/")
   tab.set_frame_rate(4)
   tab
+}
+
+// The page hears of this as it would of another tab's save.
+pub fn store_save(tab: BrowserTab, seed: Int, roads: [Int]) {
+  taken = roads.map(road => "{road}").join(",")
+  tab.store(:local, "expedition", "\{\"seed\":{seed},\"roads\":[{taken}]}")
+}
+
+// Sets out for a neighbor, and waits only until she's there.
+pub fn reach(tab: BrowserTab, town: Str) {
+  before = tallies(tab)[0]
+  tab.press_in("Travel to {town}", "enter")
+  expect becomes_true(10s, () => tallies(tab)[0] != before)
 }
 
 // Clicks each town on the map in turn, and waits for the journey and the redrawing.
