@@ -14,7 +14,8 @@ hgroup { flex: 1; }
 h1 { margin: 0; font-size: 1.75rem; font-weight: normal; font-variant: small-caps; letter-spacing: 0.04em; }
 hgroup p { margin: 0; color: var(--faded); font-style: italic; }
 nav { display: flex; gap: 0.5rem; width: 20.5rem; }
-nav button { flex: 1; }
+nav button { flex: auto; padding-inline: 0.5rem; }
+nav button:first-child { min-width: 8.4rem; }
 
 .tallies { display: flex; gap: 1.5rem; margin: 0; text-align: center; }
 .tallies dt { color: var(--faded); font-size: 0.85rem; }

@@ -1,3 +1,4 @@
+import ./atlas_page { AtlasPage }
 import ./ending { Ending }
 import ./game
 import ./journal_page { JournalPage }
@@ -11,6 +12,7 @@ import ./shelf
 
 view Page() {
   var is_choosing_map = false
+  var is_reading_atlas = false
 
   <div class="desk" class.playing={not game.is_comparing}>
     <header>
@@ -23,6 +25,7 @@ view Page() {
         <button on.click={if game.is_comparing { game.return_to_road() } else { game.compare() }}>
           if game.is_comparing { "Back to the road" } else { "Compare maps" }
         </button>
+        <button on.click={@is_reading_atlas = true}>"Atlas"</button>
         <button class.primary={game.expedition.is_map_true()} on.click={@is_choosing_map = true}>
           "New map"
         </button>
@@ -30,6 +33,7 @@ view Page() {
     </header>
     if game.is_comparing { <Ending key={game.land.seed}/> } else { <Table key={game.land.seed}/> }
     if @is_choosing_map { <NewMap on.close={@is_choosing_map = false}/> }
+    if @is_reading_atlas { <AtlasPage on.close={@is_reading_atlas = false}/> }
   </div>
 }
 

@@ -30,6 +30,9 @@ live saved = storage.slot("expedition", Saved {}, on.outside_change: catch_up())
 pub var land = world.generate(@saved.value.seed)
 pub var expedition = @land.replay(@saved.value.roads)
 
+// Whether she has set out on a game that isn't finished, which starting another would forget.
+pub live is_under_way = not @expedition.journeys.is_empty() and not @expedition.is_map_true()
+
 live guide = Guide(@land)
 pub live fewest_days = @guide.fewest_days()
 pub live shortest_way = @guide.shortest_way()

@@ -24,15 +24,17 @@ pub view NewMap(on.close) {
           "From 1 to 9999"
         </small>
       </label>
-      if not game.expedition.journeys.is_empty() {
-        <p class="warning">
-          "Her {game.expedition.days_gone()} days on this map will be forgotten."
-        </p>
-      }
+      <Forgetting/>
       <footer>
         <button type="button" on.click={on.close()}>"Cancel"</button>
         <button class="primary" disabled={@number is none}>"Set out"</button>
       </footer>
     </form>
   </dialog.Dialog>
+}
+
+pub view Forgetting() {
+  if game.is_under_way {
+    <p class="warning">"Her {game.expedition.days_gone()} days on this map will be forgotten."</p>
+  }
 }

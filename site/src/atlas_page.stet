@@ -1,0 +1,72 @@
+// Lists the maps that she has made true, and offers each to be played again.
+import widgets/dialog
+import ./atlas { Entry }
+import ./game
+import ./new_map { Forgetting }
+import ./seal
+import ./shelf
+import ./sketch
+import ./wax_seal { WaxSeal }
+import ./world { Seed }
+
+pub view AtlasPage(on.close) {
+  var asking_about: Seed? = none
+  live entries = shelf.atlas.by_number()
+
+  fn start(seed: Seed) {
+    game.start(seed)
+    on.close()
+  }
+
+  fn play_again(seed: Seed) {
+    if game.is_under_way { @asking_about = seed } else { start(seed) }
+  }
+
+  <dialog.Dialog class="atlas" aria-label="Her atlas" on.close={on.close()}>
+    <header>
+      <h2>"Her atlas"</h2>
+      <button on.click={on.close()}>"Close"</button>
+    </header>
+    if not shelf.is_stored {
+      <p class="warning">
+        "This browser won’t store her latest best, so it may not outlast this page."
+      </p>
+    }
+    if @entries.is_empty() {
+      <p>"The atlas is empty. Travel until a map is true, and it will be entered here."</p>
+    } else {
+      <ol>
+        for entry in @entries key entry.seed {
+          <Leaf entry={entry} on.play={play_again(entry.seed)}/>
+        }
+      </ol>
+    }
+  </dialog.Dialog>
+  if @asking_about is some(seed) {
+    <dialog.AlertDialog aria-label="Play map {seed} again?" on.close={@asking_about = none}>
+      <form on.submit={start(seed)}>
+        <h2>"Play map {seed} again?"</h2>
+        <Forgetting/>
+        <footer>
+          <button type="button" on.click={@asking_about = none}>"Cancel"</button>
+          <button class="primary">"Set out"</button>
+        </footer>
+      </form>
+    </dialog.AlertDialog>
+  }
+}
+
+view Leaf(entry: Entry, on.play) {
+  <li>
+    <svg viewBox="0 0 {sketch.width} {sketch.height}" role="img" aria-label="Its true coast">
+      <path d={entry.coast}/>
+    </svg>
+    <div>
+      <h3 id="map-{entry.seed}">"Map {entry.seed}"</h3>
+      <p>"Her best " <b>"{entry.best}"</b></p>
+      <p>"Fewest possible " <b>"{entry.fewest}"</b></p>
+    </div>
+    <WaxSeal seal={seal.award(entry.best, entry.fewest)}/>
+    <button aria-describedby="map-{entry.seed}" on.click={on.play()}>"Play again"</button>
+  </li>
+}
