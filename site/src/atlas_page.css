@@ -4,10 +4,7 @@ header h2 { margin: 0; font-size: 1.5rem; font-variant: small-caps; font-weight:
 
 ol { display: grid; grid-template-columns: repeat(auto-fill, minmax(min(17rem, 100%), 1fr)); gap: 0.6rem; margin: 0; padding: 0; list-style: none; }
 
-/* The browser lays out only the entries that are in view. */
 li {
-  content-visibility: auto;
-  contain-intrinsic-height: auto 8rem;
   display: grid;
   grid-template-columns: 7.5rem minmax(0, 1fr);
   align-items: center;
@@ -20,6 +17,7 @@ li {
 }
 svg { width: 100%; border-radius: 2px; background: #c3c7a3; }
 path { fill: #f0e0b6; fill-rule: evenodd; stroke: var(--ink); stroke-width: 0.9; stroke-linejoin: round; }
+li :global(.wax-seal) { font-size: 0.85rem; }
 h3 { margin: 0; font-size: 1.2rem; font-weight: normal; }
 li p { margin: 0; color: var(--faded); }
 b { color: var(--gold); font-weight: normal; }

@@ -43,9 +43,9 @@ pub view AtlasPage(on.close) {
     }
   </dialog.Dialog>
   if @asking_about is some(seed) {
-    <dialog.AlertDialog aria-label="Play map {seed} again?" on.close={@asking_about = none}>
+    <dialog.AlertDialog aria-label="Give up this game?" on.close={@asking_about = none}>
       <form on.submit={start(seed)}>
-        <h2>"Play map {seed} again?"</h2>
+        <h2>"Give up this game?"</h2>
         <Forgetting/>
         <footer>
           <button type="button" on.click={@asking_about = none}>"Cancel"</button>
