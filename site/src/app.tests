@@ -1,7 +1,8 @@
-import test_tabs { BoundingBox, BrowserTab, css, wait }
+import test_tabs { BoundingBox, BrowserTab, css, open_tab, wait }
 import ./geometry { distance }
 import ./page_helpers {
-  open_game, open_saved, points_in, quick_win, tallies, targets, town_at, visit, whereabouts,
+  open_game, open_saved, points_in, quick_win, reach, silver_on_57, store_save, tallies, targets,
+  town_at, visit, whereabouts,
 }
 import ./world
 
@@ -25,7 +26,7 @@ test "from day 0 the page gives the map's number and its fewest days" {
 test "the fewest days don't change as she travels, and follow a change of map" {
   tab = open_saved(1, [20, 17, 2])
   expect targets(tab) == ["Map 1", "Fewest possible 103"]
-  tab.store(:local, "expedition", `{"seed":57,"roads":[]}`)
+  store_save(tab, 57, [])
   expect targets(tab) == ["Map 57", "Fewest possible 67"]
 }
 
@@ -218,4 +219,54 @@ test "a click on a town whose name is cut off pans nothing" {
   tab.click("Travel to Farrow")
   wait(8s)
   expect whereabouts(tab)[0] == "Farrow" and picture(tab) == before
+}
+
+// Presses Tab until the focus is on the target, and then Enter.
+fn choose_by_keys(tab: BrowserTab, target: Str) {
+  for _ in 0..20 {
+    if not tab.is_focused(target) { tab.press("tab") }
+  }
+
+  expect tab.is_focused(target)
+  tab.press("enter")
+  wait(1s)
+}
+
+test "on any screen, the last journey leaves the frame still, and the ending and the atlas fit and work by keys" {
+  set_time_limit(180s)
+  (width, height) = each((1280, 800), (390, 800), (320, 640))
+  tab = open_saved(57, silver_on_57[..10])
+  tab.resize(width, height)
+  frame = tab.bounding_box(css(".zoomable-frame"))
+  reach(tab, "Rushey")
+  expect targets(tab)[2] == "Her best 68" and tab.bounding_box(css(".zoomable-frame")) == frame
+
+  wait(4s)
+  choose_by_keys(tab, css(".lost-days button"))
+  expect tab.texts(css(".plate-last h3")) == ["The map on day 36"]
+  expect not tab.overflows_horizontally(css("html"))
+  choose_by_keys(tab, "The shortest way")
+  expect tab.count(css(".stops li")) == 12 and not tab.overflows_horizontally(css("html"))
+
+  tab.press_in("Atlas", "enter")
+  wait(1s)
+  atlas = tab.bounding_box(css(".atlas"))
+  expect atlas.x >= 0.0 and atlas.x + atlas.width <= F64(width)
+  expect not tab.overflows_horizontally(css("html, .atlas, .atlas li"))
+  choose_by_keys(tab, "Play again")
+  expect tallies(tab)[0] == "0" and tab.is_focused("Atlas")
+}
+
+test "neither her best nor the day count moves the map's frame, at any width" {
+  set_time_limit(180s)
+  fresh = open_tab("/", browser: "another")
+  finished = open_saved(1, quick_win + List.filled(200, 16))
+  finished.click("Back to the road")
+  expect targets(finished).size == 3 and tallies(finished)[0] == "1103"
+  for width in [320, 390, 600, 620, 640, 660, 700, 928, 929, 1000, 1200, 1280, 1920] {
+    for tab in [fresh, finished] { tab.resize(width, 800) }
+    expect finished.bounding_box(css(".zoomable-frame"))
+      == fresh.bounding_box(css(".zoomable-frame"))
+    expect not finished.overflows_horizontally(css("html, .targets"))
+  }
 }
