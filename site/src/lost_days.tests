@@ -1,6 +1,7 @@
 import test_tabs { BrowserTab, css, wait }
 import ./page_helpers {
-  bronze_on_5, marked_town, open_saved, quick_win, silver_on_57, slow_win, store_save, tallies, verdict,
+  bronze_on_5, marked_town, open_saved, quick_win, silver_on_57, slow_win, store_save, tallies,
+  verdict,
 }
 import ./world
 

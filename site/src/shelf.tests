@@ -52,12 +52,13 @@ test "a tab hears of another's entry" {
   expect targets(tab)[2] == "Her best 75"
 }
 
-test "an entry that the browser refused is stored with a later save" {
+test "an entry that the browser refused is stored with a later save, and the old one stays till then" {
   set_time_limit(120s)
   tab = open_saved(57, silver_on_57[..10])
+  store_entry(tab, 75, is_heard: true)
   tab.set_storage_full(true)
   reach(tab, "Rushey")
-  expect targets(tab)[2] == "Her best 68" and stored_scores(tab) == []
+  expect targets(tab)[2] == "Her best 68" and stored_scores(tab) == ["57/75"]
 
   tab.set_storage_full(false)
   tab.click("New map")
