@@ -58,7 +58,7 @@ pub fn generate(seed: Seed) -> World {
 }
 
 // Whether an expedition has this world's truth, and a chart of this world's tales.
-spec fn World.is_home_to(self, expedition: Expedition) -> Bool {
+pub spec fn World.is_home_to(self, expedition: Expedition) -> Bool {
   expedition.real().towns == @names.map(name => name.town)
     and expedition.real().legs == @country.ways.map(way => way.leg)
     and expedition.chart.roads.size == @roads.size
