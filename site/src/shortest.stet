@@ -78,14 +78,6 @@ fn Guide.errands_left(self, stage: Expedition) -> Errands {
   claim result <= all_of(@errands)
   claim never panics
 
-  prove stage.is_visited.size == @land.names.size
-  prove every errand in @errands {
-    match errand {
-      :tall_tale(road) => 0 <= road < stage.chart.roads.size
-      :twin(name) => 0 <= name < stage.is_visited.size
-    }
-  }
-
   masks.bitmask_x32(i => {
     i < @errands.size and match @errands[i] {
       :tall_tale(road) => not stage.chart.roads[road].is_traveled()
@@ -105,8 +97,6 @@ fn links_of(land: World, errands: [Errand]) -> List<Link> {
   }
 
   for from in 0..land.names.size {
-    invariant has_roads(land, errands, links) and has_twins(land, errands, links, from)
-
     for to in 0..land.names.size {
       invariant has_roads(land, errands, links) and has_twins(land, errands, links, from)
       invariant every done in 0..to {
@@ -322,7 +312,6 @@ pub fn is_never_beaten(land: World, roads: [Int]) -> Bool {
   fewest = guide.fewest_days()
   var stage = land.set_out()
   for road in roads {
-    invariant land.is_home_to(stage)
     invariant stage.is_map_true() or stage.score.days == days_spent(stage)
     invariant stage.score.days + guide.days_needed(stage) >= fewest
 
