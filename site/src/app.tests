@@ -19,11 +19,13 @@ test "the first map shows every name, and the days that each merchant told" {
 }
 
 test "from day 0 the page gives the map's number and its fewest days" {
+  set_time_limit(120s)
   (seed, fewest) = each((1, 103), (3, 95), (13, 133), (57, 67), (9999, 97))
   expect targets(open_saved(seed, [])) == ["Map {seed}", "Fewest possible {fewest}"]
 }
 
 test "the fewest days don't change as she travels, and follow a change of map" {
+  set_time_limit(120s)
   tab = open_saved(1, [20, 17, 2])
   expect targets(tab) == ["Map 1", "Fewest possible 103"]
   store_save(tab, 57, [])

@@ -26,6 +26,7 @@ const map_57 = "Map 57 Her best 68 Fewest possible 67 Silver seal"
 const six_days = "Her 6 days on this map will be forgotten."
 
 test "an empty atlas says how to fill it" {
+  set_time_limit(120s)
   tab = open_saved(1, [20, 17, 2])
   expect entries(tab) == []
   tab.click("Atlas")

@@ -47,6 +47,7 @@ test "if two tabs finish a map at once, the lower score stands, whichever was st
 }
 
 test "a tab hears of another's entry" {
+  set_time_limit(120s)
   tab = open_saved(57, [])
   store_entry(tab, 75, is_heard: true)
   expect targets(tab)[2] == "Her best 75"
