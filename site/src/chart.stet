@@ -105,6 +105,13 @@ pub fn Chart.record(edit self, road: Int, leg: Leg) {
   @roads[road].traveled = leg
 }
 
+// Gives a road's rumor other days.
+pub fn Chart.retell(edit self, road: Int, days: Days) {
+  require 0 <= road < @roads.size
+
+  @roads[road].rumor.days = days
+}
+
 // Makes one place of two, which is then known as the first was.
 pub fn Chart.merge(edit self, kept: Int, joined: Int) {
   require @has_name(kept) and @has_name(joined)

@@ -1,5 +1,6 @@
 import random
 import ./chart { Chart }
+import ./doubt { Doubts }
 import ./expedition { Expedition }
 import ./route
 import ./world { World }
@@ -70,4 +71,9 @@ pub fn slow_days(chart: Chart, from: Int) -> List<Int> {
   }
 
   chart.places.map(place => days[place])
+}
+
+// The six lowest bits of `choice` say which merchants are doubted.
+pub fn doubts_of(choice: Int) -> Doubts {
+  Set.of([0, 1, 2, 3, 4, 5].filter(teller => ((choice >> teller) & 1) == 1))
 }
