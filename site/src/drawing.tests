@@ -1,6 +1,7 @@
 import ./country
+import ./doubt { Doubts }
 import ./geometry { distance }
-import ./helpers { charts_of, hunt, wander }
+import ./helpers { charts_of, doubts_of, hunt, wander }
 
 test "the whole sheet and every town fit in the picture" {
   land = world.generate(each(1..=8))
@@ -146,14 +147,15 @@ fn unreadable_days(land: World, chart: Chart, drawing: Drawing) -> List<Text> {
 
 // A whole drawing is slow, so only the last step gets one. The others' towns are judged at a scale
 // that's smaller than any that has been seen, where they have less room.
-fn faults_in_game(land: World, played: Expedition) -> List<Text> {
+fn faults_in_game(land: World, played: Expedition, doubts: Doubts = Set()) -> List<Text> {
   smallest_day = 13.0
-  last = draw(land, landscape.survey(land), played.chart)
+  last = draw(land, landscape.survey(land), doubt.pencil_in(played.chart, doubts))
   expect last.day_length > smallest_day
   faults(land, played.chart, last.towns, last.day_length)
     + unreadable_days(land, played.chart, last)
     + charts_of(land, played).flat_map(chart => {
-      faults(land, chart, layout.spots(chart).map(at => at * smallest_day), smallest_day)
+      spots = layout.spots(doubt.pencil_in(chart, doubts))
+      faults(land, chart, spots.map(at => at * smallest_day), smallest_day)
     })
 }
 
@@ -164,6 +166,16 @@ test "the towns have room and the traveled roads are true, at any step of a game
   set_time_limit(120s)
   land = world.generate(seed)
   expect faults_in_game(land, wander(land, steps % 50, seed)) == []
+}
+
+test "the towns have room and the traveled roads are true, whomever she doubts" (
+  seed: world.Seed,
+  steps: u8,
+  choice: u8,
+) {
+  set_time_limit(120s)
+  land = world.generate(seed)
+  expect faults_in_game(land, wander(land, steps % 30, seed), doubts: doubts_of(choice)) == []
 }
 
 test "towns have room in the games that once crowded them" {
@@ -206,14 +218,15 @@ fn has_crossing(chart: Chart) -> Bool {
   })
 }
 
-// Whether a map has its twins, is drawn fairly at each step of a game, and can be made true to
-// within half a day, with no roads crossed at the start or the end. slow/every_map.sh asks this of
-// every map.
+// Whether a map has its twins, is drawn fairly at each step of a game with and without doubts, and
+// can be made true to within half a day, with no roads crossed at the start or the end.
+// slow/every_map.sh asks this of every map.
 fn is_sound(seed: world.Seed) -> Bool {
   land = world.generate(seed)
   land.names.size == 17
     and not has_crossing(land.set_out().chart)
     and faults_in_game(land, wander(land, seed % 40, seed)).is_empty()
+    and faults_in_game(land, hunt(land, seed), doubts: doubts_of(1 + seed % 63)).is_empty()
     and [hunt(land, seed), wander(land, 3000)].all(played => {
       played.is_map_true()
         and not has_crossing(played.chart)
