@@ -57,6 +57,22 @@ test "a redrawing goes evenly from the old map to the new one" {
   }
 }
 
+test "no monster jumps when a redrawing starts from the middle of another" {
+  land = world.generate(1)
+  real = landscape.survey(land)
+  (start, caught) = (land.set_out().chart, land.replay([10]).chart)
+  midway = draw(land, real, start).mix(draw(land, real, caught), each(0.3, 0.7))
+  next = draw(land, real, doubt.pencil_in(caught, doubts_of(each(1, 2, 63))))
+  for i, monster in midway.mix(next, 0.0).margins.monsters {
+    was = midway.margins.monsters[i]
+    expect monster.presence == was.presence and distance(monster.at, was.at) < 0.001
+  }
+
+  for i, monster in midway.mix(next, 1.0).margins.monsters {
+    expect monster.presence.is_near(next.margins.monsters[i].presence, 0.001)
+  }
+}
+
 const town_radius = 15.0
 
 // Whether a road runs through a town, as it's inked or as a straight line between its ends.

@@ -18,8 +18,15 @@ const redrawing_ms = 1500.0
 const retracing_ms_a_day = 130.0
 
 // `share` is how much of the real road is behind her, and `inked_share` is how much of the road on
-// the map. They differ if the road was exaggerated, since she then arrives early.
-pub data Walk { road: Int, is_forward: Bool, share: F64 = 0.0, inked_share: F64 = 0.0 }
+// the map. They differ if the road was exaggerated, since she then arrives early. Once she has
+// arrived, the walk lasts until her pin is on the town.
+pub data Walk {
+  road: Int,
+  is_forward: Bool,
+  share: F64 = 0.0,
+  inked_share: F64 = 0.0,
+  has_arrived: Bool = false,
+}
 
 // The rest of a game can be worked out again from its map's number and the roads that she took.
 data Saved { seed: Seed = 1, roads: List<Int> = [] }
@@ -60,15 +67,25 @@ pub var walk: Walk? = none
 var earlier: Drawing? = none
 var redrawn_share = 0.0
 
-pub live is_redrawing = @earlier is not none
-
 pub live shown = if @earlier is some(earlier) {
   earlier.mix(@latest, @redrawn_share)
 } else {
   @latest
 }
 
-pub live is_walking = @walk is not none and not @is_redrawing
+// Bends the map from how it was shown to how it now should be.
+action redraw(from: Drawing) {
+  restart if running
+
+  (@earlier, @redrawn_share) = (from, 0.0)
+  await animate(redrawing_ms, share => { @redrawn_share = eased(share) })
+  @earlier = none
+}
+
+fn eased(share: F64) -> F64 { share * share * (3.0 - 2.0 * share) }
+
+pub live is_walking = @walk is some(walk) and not walk.has_arrived
+pub live is_arriving = @walk is some(walk) and walk.has_arrived
 
 // She never turns back in the middle of a road, so any new plan starts from here.
 pub live next_stop = if @walk is some(walk) and @is_walking {
@@ -146,23 +163,18 @@ fn walk_along(road: Int) {
 fn arrive() {
   ended = copy @walk else return
   road = ended.road
-  before = copy @latest
+  before = copy @shown
   is_news = not @expedition.chart.roads[road].is_traveled()
   if not @expedition.travel(road) { panic("a plan starts where she is") }
   save()
   if not is_news { return }
 
-  @earlier = before
-  @redrawn_share = 0.0
+  redraw(before)
+  @walk = Walk { ..ended, has_arrived: true }
   await animate(redrawing_ms, share => {
-    @redrawn_share = share * share * (3.0 - 2.0 * share)
-    @walk = Walk {
-      ..ended,
-      inked_share: ended.inked_share + (1.0 - ended.inked_share) * @redrawn_share,
-    }
+    inked_share = ended.inked_share + (1.0 - ended.inked_share) * eased(share)
+    @walk = Walk { ..ended, inked_share, has_arrived: true }
   })
-
-  @earlier = none
 }
 
 // Calls `show` on each frame, with a share that rises from 0 to 1. For someone who would rather
@@ -199,6 +211,7 @@ fn catch_up() {
 // Drops whatever is under way, and takes up another game.
 fn resume(game: Saved) {
   travel.stop()
+  redraw.stop()
   finish.stop()
   (@goal, @walk, @earlier) = (none, none, none)
   if game.seed != @land.seed { @land = world.generate(game.seed) }

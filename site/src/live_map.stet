@@ -17,7 +17,7 @@ live token: Point = if game.walk is some(walk) {
 
 // A second name stays on the map while it slides into its town.
 fn is_inked(name: Int) -> Bool {
-  @chart.places[name] == name or (game.is_redrawing and game.expedition.journeys.last()?.to == name)
+  @chart.places[name] == name or (game.is_arriving and game.expedition.journeys.last()?.to == name)
 }
 
 // A town that's merged away isn't told that it has lost the focus.

@@ -70,20 +70,17 @@ pub fn Margins.mix(self, other: Margins, share: F64) -> Margins {
   }
 }
 
+// A redrawing can start from the middle of another, so this monster may be partly under already.
 fn Monster.mix(self, other: Monster, share: F64) -> Monster {
-  if @has_fled { return other }
-  if other.has_fled {
-    return Monster { ..other, at: @at.mix(other.at, share), presence: 1.0 - share }
-  }
-
-  if geometry.distance(@at, other.at) < 80.0 {
-    return Monster { ..other, at: @at.mix(other.at, share) }
+  if other.has_fled or geometry.distance(@at, other.at) < 80.0 {
+    presence = @presence + (other.presence - @presence) * share
+    return Monster { ..other, at: @at.mix(other.at, share), presence }
   }
 
   // There may be land in the way of a longer move, so it dives and comes up again.
-  Monster {
-    ..other,
-    at: if share < 0.5 { @at } else { other.at },
-    presence: (1.0 - 2.0 * share).abs(),
+  if share < 0.5 {
+    Monster { ..self, presence: @presence * (1.0 - 2.0 * share) }
+  } else {
+    Monster { ..other, presence: 2.0 * share - 1.0 }
   }
 }
