@@ -8,6 +8,7 @@
   --font-size: 16px;
   --radius: 4px;
   --ink: #3a2717;
+  --pencil: #4f5866;
   --desk: #241a13;
   --paper: #f3e7c8;
   --faded: #c2ad88;

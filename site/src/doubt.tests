@@ -1,5 +1,11 @@
+import test_tabs { BrowserTab, becomes_true, css, open_tab, wait }
+import ./geometry { distance }
 import ./helpers { doubts_of, wander }
 import ./lore { Merchant }
+import ./page_helpers {
+  doubted, open_game, open_saved, points_in, quick_win, shown_days, tallies, targets, town_at,
+  visit, whereabouts,
+}
 import ./world { Seed }
 
 test "a guess is half the days, rounded up, and never under 4" {
@@ -33,4 +39,162 @@ test "doubts change only the days of their merchants' untraveled roads, and no v
   }
 
   for teller in 0..Merchant.all.size { expect penciled.standing(teller) == told.standing(teller) }
+}
+
+// The days of map 1 as they were told, apart from some roads that have others.
+fn told_but(changes: [(Int, Int)]) -> List<Text> {
+  var days: List<Int> = [8, 6, 11, 8, 9, 7, 6, 5, 9, 9, 16, 6, 7, 6, 11, 10, 10, 6, 14, 5, 11, 5, 4]
+  for (road, count) in changes { days[road] = count }
+  days.map(count => "{count}")
+}
+
+const odas_halved: List<(Int, Int)> = [(10, 8), (20, 6), (2, 6), (18, 7)]
+const brams_halved: List<(Int, Int)> = [(4, 5), (8, 5), (9, 5), (22, 4)]
+const piets_halved: List<(Int, Int)> = [(7, 4), (17, 4), (19, 4), (21, 4)]
+const cosimos_halved: List<(Int, Int)> = [(14, 6), (15, 5), (16, 5)]
+
+fn days_apart(tab: BrowserTab, from: Str, to: Str) -> F64 {
+  day = tab.attribute(css(".scale-bar rect:first-child"), "width")?.to_float()
+    else panic("the map has a scale")
+  distance(town_at(tab, from), town_at(tab, to)) / day
+}
+
+// Where the towns, their names, the roads, their days, the coast and the sheet are drawn.
+fn picture(tab: BrowserTab) -> List<Text?> {
+  towns = tab.texts(css(".town .name")).map(town => "[aria-label='Travel to {town}']")
+  roads = List.filled_by(23, road => ".roads > :nth-child({road + 1})")
+  moved = towns + towns.map(town => "{town} > g:last-child") + roads.map(road => "{road} .days")
+  moved.map(part => tab.attribute(css(part), "transform"))
+    + (roads.map(road => "{road} .track") + [".map .shore", ".map .paper"]).map(
+      part => tab.attribute(css(part), "d")
+    )
+}
+
+test "doubting Oda halves her roads and bends the map, and counts for nothing else" with test_tabs {
+  tab = open_game()
+  expect shown_days(tab) == told_but([]) and tab.count(css(".guessed")) == 0
+  before = days_apart(tab, "Velm", "Yarrow")
+  tab.click("Doubt Oda")
+  expect doubted(tab) == ["Oda"] and shown_days(tab) == told_but(odas_halved)
+  expect tab.texts(css(".guessed .days")) == ["6", "8", "7", "6"]
+
+  wait(1s)
+  midway = days_apart(tab, "Velm", "Yarrow")
+  wait(2s)
+  expect days_apart(tab, "Velm", "Yarrow") < midway < before
+  expect tallies(tab) == ["0", "0 of 7", "0 of 3"] and tab.count(css(".monster")) == 7
+  expect tab.texts(css(".merchants .who"))[0] == "Oda untried"
+  expect tab.count(css(".suspect, .journal li")) == 0
+
+  tab.click("New map")
+  expect tab.is_visible("A new map") and tab.count(css(".warning")) == 0
+}
+
+test "her way goes by her doubts, and clearing one puts everything back" with test_tabs {
+  tab = open_game()
+  start = picture(tab)
+  for traced in ["6 9 4", "8 4", "6 9 4"] {
+    tab.hover("Travel to Ilmen")
+    expect tab.texts(css(".traced .days")).join(" ") == traced
+    expect (picture(tab) == start) == doubted(tab).is_empty()
+    tab.click("Doubt Oda")
+    wait(3s)
+  }
+
+  tab.click("Travel to Ilmen")
+  wait(20s)
+  expect whereabouts(tab)[0] == "Ilmen" and tallies(tab) == ["12", "1 of 7", "0 of 3"]
+}
+
+test "a second doubt bends the map on from where it is, and clears by itself" with test_tabs {
+  tab = open_game()
+  tab.click("Doubt Bram")
+  wait(each(0s, 1s))
+  midway = picture(tab)
+  tab.click("Doubt Piet")
+  expect picture(tab) == midway and shown_days(tab) == told_but(brams_halved + piets_halved)
+  tab.click("Doubt Piet")
+  expect doubted(tab) == ["Bram"] and shown_days(tab) == told_but(brams_halved)
+
+  other = open_tab("/", browser: "another")
+  other.set_frame_rate(4)
+  other.click("Doubt Bram")
+  wait(3s)
+  expect picture(tab) == picture(other) and picture(tab) != midway
+}
+
+test "a doubt that's cleared after some journeys leaves no trace" with test_tabs {
+  set_time_limit(120s)
+  tab = open_game()
+  for name in ["Oda", "Yusra"] { tab.click("Doubt {name}") }
+  visit(tab, ["Farrow", "Korda", "Farrow", "Velm", "Kessock"])
+  for name in ["Oda", "Yusra"] { tab.click("Doubt {name}") }
+
+  // The twin that she has just merged away doesn't come back while the map bends.
+  always(() => tab.count(css(".town")) == 16, () => wait(3s))
+  (cleared, days) = (picture(tab), shown_days(tab))
+  tab.close()
+  fresh = open_saved(1, [5, 0, 0, 5, 4])
+  expect picture(fresh) == cleared and shown_days(fresh) == days
+}
+
+test "an exaggerator's roads stay red, and one that she has traveled keeps its days"
+    with test_tabs {
+  tab = open_saved(1, [5, 2])
+  journal = tab.texts(css(".journal li"))
+  for name in ["Oda", "Yusra"] { tab.click("Doubt {name}") }
+  wait(3s)
+  expect tab.texts(css(".traveled .days")) == ["7", "7"]
+    and tab.count(css(".traveled.guessed")) == 0
+  expect tab.texts(css(".suspect.guessed .days")) == ["8", "7", "6"]
+  expect tab.count(css(".suspect")) == 3 and tab.count(css(".monster")) == 6
+  expect tab.texts(css(".merchants .who"))[..3]
+    == ["Oda exaggerates!", "Bram untried", "Yusra truthful"]
+  expect tab.texts(css(".journal li")) == journal and tallies(tab) == ["14", "1 of 7", "0 of 3"]
+  expect days_apart(tab, "Farrow", "Thole").is_near(7.0, 0.1)
+
+  tab.hover("Show the roads of Oda, exaggerates!")
+  expect tab.texts(css(".picked .days")) == ["7", "8", "7", "6"]
+}
+
+test "a save from before there were doubts has none, and doubts catch no tales" with test_tabs {
+  tab = open_saved(1, [6, 9, 22, 21, 11, 12])
+  expect whereabouts(tab)[0] == "Thole" and doubted(tab) == []
+  for name in ["Oda", "Cosimo"] { tab.click("Doubt {name}") }
+  wait(3s)
+  expect shown_days(tab) == told_but(odas_halved + cosimos_halved)
+  expect tallies(tab) == ["37", "0 of 7", "0 of 3"] and targets(tab)[1] == "Fewest possible 103"
+}
+
+test "the boxes are locked all along her way, and free once she's at its end" with test_tabs {
+  tab = open_game()
+  tab.click("Travel to Ilmen")
+  always(
+    () => tab.is_disabled("Doubt Oda") == (tallies(tab)[0] != "19"),
+    () => { expect becomes_true(20s, () => tallies(tab)[0] == "19") },
+  )
+
+  // The map is still bending to her last journey.
+  tab.click("Doubt Oda")
+  wait(3s)
+  expect tab.texts(css(".guessed .days")) == ["6", "8", "7", "6"]
+  expect points_in(tab, ".token", "transform") == [town_at(tab, "Ilmen")]
+}
+
+test "the comparison and the ending show no doubts" with test_tabs {
+  set_time_limit(120s)
+  tab = open_saved(1, quick_win[..each(3, 16)])
+  if tab.is_visible("Compare maps") { tab.click("Compare maps") }
+  (screen, coast) = (tab.screen(), tab.attribute(css(".plate-last .shore"), "d"))
+  days = tab.texts(css(".days"))
+  tab.click("Back to the road")
+  for merchant in Merchant.all { tab.click("Doubt {merchant.title}") }
+  expect tab.count(css(".guessed")) > 0
+  tab.click("Compare maps")
+  expect tab.screen() == screen and tab.attribute(css(".plate-last .shore"), "d") == coast
+  expect tab.texts(css(".days")) == days and tab.count(css(".guessed")) == 0
+}
+
+test "the scribe's advice tells of the boxes" with test_tabs {
+  expect open_game().has_text(css(".advice"), "Tick Doubt to halve a merchant’s days.")
 }

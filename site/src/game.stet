@@ -2,6 +2,7 @@
 import json { Json }
 import storage
 import ./atlas { Entry }
+import ./doubt { Doubts }
 import ./drawing { Drawing }
 import ./landscape
 import ./lettering { Hand }
@@ -36,6 +37,10 @@ live saved = storage.slot("expedition", Saved {}, on.outside_change: catch_up())
 
 pub var land = world.generate(@saved.value.seed)
 pub var expedition = @land.replay(@saved.value.roads)
+pub var doubts: Doubts = Set()
+
+// The chart that she plays on, with her guesses. The expedition's own has what the merchants said.
+pub live chart = doubt.pencil_in(@expedition.chart, @doubts)
 
 // Whether she has set out on a game that isn't finished, which starting another would forget.
 pub live is_under_way = not @expedition.journeys.is_empty() and not @expedition.is_map_true()
@@ -59,7 +64,7 @@ task follow_screen {
 }
 
 pub live real = landscape.survey(@land)
-live latest = drawing.draw(@land, @real, @expedition.chart, @hand, @expedition.here)
+live latest = drawing.draw(@land, @real, @chart, @hand, @expedition.here)
 
 pub var walk: Walk? = none
 
@@ -99,9 +104,18 @@ var goal: Goal? = none
 // The roads that she'll take from her next stop. They're never stored, since any journey can open a
 // quicker way, or show that she's already there.
 pub live plan: List<Int> = if @goal is some(goal) {
-  route.roads_to(@expedition.chart, @next_stop, goal)
+  route.roads_to(@chart, @next_stop, goal)
 } else {
   []
+}
+
+// She's still traveling while the map bends at a town along her way.
+pub live is_traveling = @is_walking or not @plan.is_empty()
+
+pub fn set_doubt(teller: Int, is_doubted: Bool) {
+  if @is_traveling { return }
+  redraw(copy @shown)
+  if is_doubted { @doubts.add(teller) } else { @doubts.swap_remove(teller) }
 }
 
 pub fn head_for(wanted: Goal) {
@@ -216,6 +230,7 @@ fn resume(game: Saved) {
   (@goal, @walk, @earlier) = (none, none, none)
   if game.seed != @land.seed { @land = world.generate(game.seed) }
   @expedition = @land.replay(game.roads)
+  @doubts = Set()
   @is_comparing = @expedition.is_map_true()
 }
 

@@ -18,6 +18,7 @@ pub view JournalPage() {
       <p>
         "A merchant who stretches one road stretches them all, and every tall tale breeds a monster in the sea."
       </p>
+      <p>"Tall tales are about double the truth. Tick Doubt to halve a merchant’s days."</p>
       <p>"Towns that look alike are one town with two names. Visit both to merge them."</p>
     </div>
   </section>

@@ -1,11 +1,12 @@
 // The map that she plays on.
+import ./doubt
 import ./drawing
 import ./game
 import ./geometry { Point }
 import ./parchment { Halo, InkedRoad, InkedTown, Sheet, Token }
 import ./route { Goal }
 
-live chart = game.expedition.chart
+live chart = game.chart
 
 // Where she is on the parchment.
 live token: Point = if game.walk is some(walk) {
@@ -85,6 +86,7 @@ pub view LiveMap(picked: Int?) {
             chart={@chart}
             index={index}
             drawing={game.shown}
+            class.guessed={doubt.is_guessed(road, game.doubts)}
             class.picked={picked == road.teller}
             class.traced={@traced.has(index) or (game.is_walking and game.walk?.road == index)}
           />

@@ -15,7 +15,6 @@ button {
   align-items: center;
   gap: 0 0.45rem;
   width: 100%;
-  height: 100%;
   padding: 0.2rem 0.4rem;
   border: 1px solid transparent;
   border-radius: 4px;
@@ -50,6 +49,27 @@ em { display: block; }
   transition: background 0.6s, box-shadow 0.6s;
 }
 
+/* The box stands under the seal, and its word under the merchant's name. */
+.doubt {
+  display: flex;
+  align-items: center;
+  gap: 0.95rem;
+  width: fit-content;
+  min-height: 1.5rem;
+  padding-inline: calc(0.9rem + 1px);
+  color: var(--faded);
+  font-size: 0.9rem;
+  font-weight: normal;
+  line-height: 1.1;
+  cursor: pointer;
+}
+.doubt input { width: 1rem; height: 1rem; margin: 0; }
+.doubt:has(:checked) { color: var(--gold); }
+.doubt:has(:disabled) { cursor: default; }
+
+@media (max-width: 58rem) {
+  .doubt { min-height: 2.25rem; }
+}
 @media (max-width: 78rem) {
   .merchants { grid-template-columns: repeat(3, minmax(0, 1fr)); }
 }

@@ -1,4 +1,5 @@
-// The merchants whose tales the map was drawn from, and what she has learned of each.
+// The merchants whose tales the map was drawn from, what she has learned of each, and whether she
+// doubts them.
 import ./chart { Standing }
 import ./game
 import ./lore { Merchant }
@@ -33,6 +34,16 @@ pub view Merchants(edit hovered: Int?) {
           </span>
           <small>"{tales.count(road => road.is_traveled())} of {tales.size} traveled"</small>
         </button>
+        <label class="doubt">
+          <input
+            type="checkbox"
+            aria-label="Doubt {merchant.title}"
+            checked={game.doubts.has(teller)}
+            disabled={game.is_traveling}
+            on.change={game.set_doubt(teller, checked)}
+          />
+          "Doubt"
+        </label>
       </li>
     }
   </ul>

@@ -66,6 +66,14 @@ pub const silver_on_57: List<Int> = [5, 5, 4, 3, 14, 13, 1, 0, 17, 20, 12]
 pub const silver_on_5: List<Int> = [16, 18, 18, 19, 11, 15, 14, 2, 22, 20, 4, 23, 21, 0, 6, 8]
 pub const bronze_on_5: List<Int> = [0, 6, 6, 0, 21, 20, 4, 23, 22, 2, 14, 15, 11, 19, 18, 8]
 
+// The days that the map shows, in the order of the roads.
+pub fn shown_days(tab: BrowserTab) -> List<Text> { tab.texts(css(".map .road .days")) }
+
+// The merchants whose boxes are ticked.
+pub fn doubted(tab: BrowserTab) -> List<Text> {
+  tab.texts(css(".merchants strong")).filter(name => tab.is_checked("Doubt {name}"))
+}
+
 pub fn verdict(tab: BrowserTab) -> List<Text> { tab.texts(css(".verdict > *")) }
 
 pub fn tallies(tab: BrowserTab) -> List<Text> { tab.texts(css(".tallies dd")) }

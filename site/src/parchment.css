@@ -25,6 +25,12 @@ text { text-anchor: middle; fill: var(--ink); }
 .suspect .track { stroke: var(--vermilion); stroke-width: 2.2; stroke-dasharray: 5 5; }
 .suspect .days circle { stroke: var(--vermilion); stroke-width: 1.6; }
 .suspect .days text { fill: var(--vermilion); font-weight: bold; }
+
+/* A guess is in pencil. On a suspect road, it keeps the red ring. */
+.guessed .days circle { fill: #eeece4; stroke-width: 1.3; stroke-dasharray: 3 2; }
+.guessed:not(.suspect) .days circle { stroke: var(--pencil); }
+.guessed .days text { fill: var(--pencil); font-weight: normal; }
+
 .traveled .track { stroke: var(--ink); stroke-width: 2.2; stroke-dasharray: none; }
 .traveled .days circle { fill: var(--ink); stroke: none; }
 .traveled .days text { fill: #f7ecce; font-style: normal; font-weight: bold; }
