@@ -1,10 +1,10 @@
-import test_tabs { BrowserTab, becomes_true, css, open_tab, wait }
+import test_tabs { BrowserTab, becomes_true, css, open_blank_tab, open_tab, wait }
 import ./geometry { distance }
 import ./helpers { doubts_of, wander }
 import ./lore { Merchant }
 import ./page_helpers {
-  doubted, open_game, open_saved, points_in, quick_win, shown_days, tallies, targets, town_at,
-  visit, whereabouts,
+  doubted, open_game, open_saved, points_in, quick_win, roads_out, shown_days, tallies, targets,
+  town_at, visit, whereabouts,
 }
 import ./world { Seed }
 
@@ -77,6 +77,10 @@ test "doubting Oda halves her roads and bends the map, and counts for nothing el
   tab.click("Doubt Oda")
   expect doubted(tab) == ["Oda"] and shown_days(tab) == told_but(odas_halved)
   expect tab.texts(css(".guessed .days")) == ["6", "8", "7", "6"]
+  expect roads_out(tab) == [
+    "Kessock: 9 days, says Bram", "Farrow: 7 days, says Yusra", "Jorvale: 6 days, says Ilse",
+    "Yarrow: 8 days, not Oda’s 16", "Corvo: 6 days, not Oda’s 11",
+  ]
 
   wait(1s)
   midway = days_apart(tab, "Velm", "Yarrow")
@@ -197,4 +201,91 @@ test "the comparison and the ending show no doubts" with test_tabs {
 
 test "the scribe's advice tells of the boxes" with test_tabs {
   expect open_game().has_text(css(".advice"), "Tick Doubt to halve a merchant’s days.")
+}
+
+test "the list reads as before for a traveled road, and where halving changes nothing"
+    with test_tabs {
+  tab = open_saved(1, [10])
+  for name in ["Oda", "Bram"] { tab.click("Doubt {name}") }
+  expect roads_out(tab)
+    == ["Jorvale: 5 days, not Bram’s 9", "Velm: 8 days, traveled", "Ilmen: 4 days, says Bram"]
+}
+
+test "on the way, a road's days are guessed, rumored or known" with test_tabs {
+  (taken, town, days) =
+    each((0, "Yarrow", "a guessed 8"), (0, "Farrow", "a rumored 7"), (2, "Yarrow", "8"))
+  tab = open_saved(1, [10, 10][..taken])
+
+  // She sets out while the map still bends.
+  tab.click("Doubt Oda")
+  tab.press_in("Travel to {town}", "enter")
+  tab.set_frame_rate(10)
+  expect becomes_true(2s, () => whereabouts(tab) == ["Bound for {town}", "Day 3 of {days}"])
+}
+
+test "if her guess was too short, her pin waits at the road's end until she arrives"
+    with test_tabs {
+  // Bram was right that Kessock is 9 days away.
+  tab = open_game()
+  tab.click("Doubt Bram")
+  wait(3s)
+  (velm, kessock) = (town_at(tab, "Velm"), town_at(tab, "Kessock"))
+  tab.click("Travel to Kessock")
+
+  // A day takes 0.42 s, so her guess of 5 runs out after 2.1 s.
+  wait(1.3s)
+  pin = points_in(tab, ".token", "transform")[0]
+  expect (distance(velm, pin) / distance(velm, kessock)).is_near(1.3 / 2.1, 0.05)
+
+  wait(1.5s)
+  expect whereabouts(tab) == ["Bound for Kessock", "Day 7 of a guessed 5"]
+  always(() => points_in(tab, ".token", "transform") == [town_at(tab, "Kessock")], () => wait(5s))
+  expect whereabouts(tab)[0] == "Kessock" and tallies(tab) == ["9", "0 of 7", "0 of 3"]
+  expect tab.texts(css(".merchants .who"))[1] == "Bram truthful" and doubted(tab) == ["Bram"]
+}
+
+test "on any screen, Tab and Space tick a box, and the frame stays still" with test_tabs {
+  set_time_limit(180s)
+  (width, height) = each((1280, 800), (390, 800), (320, 640))
+  tab = open_game()
+  tab.resize(width, height)
+  oda = "Show the roads of Oda, untried"
+  tab.focus(oda)
+  tab.press("tab")
+  expect tab.is_focused("Doubt Oda")
+  (frame, box) = (tab.bounding_box(css(".zoomable-frame")), tab.bounding_box("Doubt Oda"))
+  tab.press("space")
+  wait(3s)
+  expect doubted(tab) == ["Oda"] and tab.is_focused("Doubt Oda")
+  expect tab.attribute(oda, "aria-pressed") == "false" and tab.count(css(".picked")) == 0
+  expect tab.bounding_box(css(".zoomable-frame")) == frame and tab.bounding_box("Doubt Oda") == box
+  expect not tab.overflows_horizontally(css("html"))
+}
+
+test "the longest words for a doubt make the list no taller, at any width" with test_tabs {
+  set_time_limit(180s)
+
+  // From Brannock, the list has "Dunmarrow 5 days, not Cosimo’s 10".
+  tab = open_saved(1, [5, 0, 13])
+  for width in [320, 360, 390, 480, 481, 600, 928, 929, 1280] {
+    tab.resize(width, 800)
+    tab.press_in("Doubt Cosimo", "space")
+    height = tab.bounding_box(css(".roads-out")).height
+    expect roads_out(tab).has("Dunmarrow: 5 days, not Cosimo’s 10")
+    expect not tab.overflows_horizontally(css("html, .roads-out, .roads-out button"))
+    tab.press("space")
+    expect doubted(tab) == [] and tab.bounding_box(css(".roads-out")).height == height
+  }
+}
+
+test "a tap on a box's word ticks it, and doesn't press the merchant" with test_tabs {
+  set_time_limit(120s)
+  tab = open_blank_tab()
+  tab.add_touch_screen()
+  tab.resize(360, 740)
+  tab.visit("/")
+  tab.tap(css(".merchants li:last-child label"))
+  expect doubted(tab) == ["Cosimo"] and tab.count(css(".picked")) == 0
+  tab.tap("Show the roads of Cosimo, untried")
+  expect doubted(tab) == ["Cosimo"] and tab.texts(css(".picked .days")) == ["6", "5", "5"]
 }

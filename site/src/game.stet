@@ -19,8 +19,8 @@ const redrawing_ms = 1500.0
 const retracing_ms_a_day = 130.0
 
 // `share` is how much of the real road is behind her, and `inked_share` is how much of the road on
-// the map. They differ if the road was exaggerated, since she then arrives early. Once she has
-// arrived, the walk lasts until her pin is on the town.
+// the map. They differ if the map has the wrong days, since she then arrives early or late. Once
+// she has arrived, the walk lasts until her pin is on the town.
 pub data Walk {
   road: Int,
   is_forward: Bool,
@@ -169,7 +169,9 @@ fn walk_along(road: Int) {
   pace = if tale.is_traveled() { retracing_ms_a_day } else { walking_ms_a_day }
   @walk = Walk { road, is_forward }
   await animate(days * pace, share => {
-    @walk = Walk { road, is_forward, share, inked_share: share * days / F64(tale.believed().days) }
+    // If her guess was too short, her pin waits at the road's end.
+    inked_share = min(share * days / F64(@chart.roads[road].believed().days), 1.0)
+    @walk = Walk { road, is_forward, share, inked_share }
   })
 }
 

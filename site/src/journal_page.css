@@ -25,5 +25,5 @@ li.mood-twins { color: var(--gold); }
 }
 
 @media (max-width: 58rem) {
-  .journal { grid-column: 1 / -1; max-height: 11rem; }
+  .journal { grid-column: 1 / -1; max-height: 14rem; }
 }

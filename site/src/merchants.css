@@ -68,7 +68,8 @@ em { display: block; }
 .doubt:has(:disabled) { cursor: default; }
 
 @media (max-width: 58rem) {
-  .doubt { min-height: 2.25rem; }
+  .merchants { row-gap: 0.7rem; }
+  .doubt { min-height: 2rem; }
 }
 @media (max-width: 78rem) {
   .merchants { grid-template-columns: repeat(3, minmax(0, 1fr)); }

@@ -69,6 +69,13 @@ pub const bronze_on_5: List<Int> = [0, 6, 6, 0, 21, 20, 4, 23, 22, 2, 14, 15, 11
 // The days that the map shows, in the order of the roads.
 pub fn shown_days(tab: BrowserTab) -> List<Text> { tab.texts(css(".map .road .days")) }
 
+// The list under the window.
+pub fn roads_out(tab: BrowserTab) -> List<Text> {
+  days = tab.texts(css(".roads-out .days"))
+  towns = tab.texts(css(".roads-out strong"))
+  List.filled_by(towns.size, i => "{towns[i]}: {days[i]}")
+}
+
 // The merchants whose boxes are ticked.
 pub fn doubted(tab: BrowserTab) -> List<Text> {
   tab.texts(css(".merchants strong")).filter(name => tab.is_checked("Doubt {name}"))

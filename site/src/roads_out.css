@@ -26,3 +26,9 @@ li button svg { width: 1.1rem; height: 1.1rem; fill: var(--vermilion); }
   .days { font-size: 0.8rem; line-height: 1.1; text-align: right; }
   .stop { position: static; translate: none; }
 }
+
+/* The days have a line of their own, so a doubt's longer words can't wrap and shift the page. */
+@media (max-width: 30rem) {
+  li button { flex-wrap: wrap; justify-content: start; row-gap: 0; padding-block: 0.3rem; line-height: 1.2; }
+  .days { flex-basis: 100%; text-align: left; }
+}

@@ -1,9 +1,10 @@
 // Where she is, and a button for each road that leads out of it.
 import ./compass { Heading }
+import ./doubt
 import ./game
 import ./lore { Merchant }
 
-live chart = game.expedition.chart
+live chart = game.chart
 
 fn name_of(name: Int) -> Text { game.land.names[@chart.places[name]].text }
 
@@ -23,7 +24,13 @@ pub view Whereabouts() {
       road = @chart.roads[walk.road]
       <h2>"Bound for {destination(walk.road)}"</h2>
       <p>
-        "Day {day} of " if not road.is_traveled() { "a rumored " } "{road.believed().days}"
+        "Day {day} of "
+        if doubt.is_guessed(road, game.doubts) {
+          "a guessed "
+        } else if not road.is_traveled() {
+          "a rumored "
+        }
+        "{road.believed().days}"
       </p>
     } else {
       <h2>{name_of(game.expedition.here)}</h2>
@@ -45,6 +52,8 @@ pub view RoadsOut() {
 
 view RoadButton(road: Int) {
   live tale = @chart.roads[road]
+  live teller = Merchant.all[@tale.teller].title
+  live told_days = game.expedition.chart.roads[road].rumor.days
   live heading = outward_heading(road)
 
   <button
@@ -61,7 +70,13 @@ view RoadButton(road: Int) {
     <strong>{destination(road)}</strong>
     <span class="days">
       "{@tale.believed().days} days, "
-      if @tale.is_traveled() { "traveled" } else { "says {Merchant.all[@tale.teller].title}" }
+      if @tale.is_traveled() {
+        "traveled"
+      } else if @tale.rumor.days == @told_days {
+        "says {@teller}"
+      } else {
+        "not {@teller}’s {@told_days}"
+      }
     </span>
   </button>
 }
