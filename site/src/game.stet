@@ -29,15 +29,18 @@ pub data Walk {
   has_arrived: Bool = false,
 }
 
-// The rest of a game can be worked out again from its map's number and the roads that she took.
-data Saved { seed: Seed = 1, roads: List<Int> = [] }
+// The rest of a game can be worked out again from its map's number, the roads that she took and
+// the merchants whom she doubts.
+data Saved { seed: Seed = 1, roads: List<Int> = [], doubts: List<Int> = [] }
 Saved is Json
 
 live saved = storage.slot("expedition", Saved {}, on.outside_change: catch_up())
 
 pub var land = world.generate(@saved.value.seed)
 pub var expedition = @land.replay(@saved.value.roads)
-pub var doubts: Doubts = Set()
+pub var doubts: Doubts = Set.of(@saved.value.doubts)
+
+live roads_taken = @expedition.journeys.map(journey => journey.road)
 
 // The chart that she plays on, with her guesses. The expedition's own has what the merchants said.
 pub live chart = doubt.pencil_in(@expedition.chart, @doubts)
@@ -48,7 +51,7 @@ pub live is_under_way = not @expedition.journeys.is_empty() and not @expedition.
 live guide = Guide(@land)
 pub live fewest_days = @guide.fewest_days()
 pub live shortest_way = @guide.shortest_way()
-pub live losses = @guide.losses(@expedition.journeys.map(journey => journey.road))
+pub live losses = @guide.losses(@roads_taken)
 
 pub var hand = hand_for_screen()
 
@@ -116,6 +119,7 @@ pub fn set_doubt(teller: Int, is_doubted: Bool) {
   if @is_traveling { return }
   redraw(copy @shown)
   if is_doubted { @doubts.add(teller) } else { @doubts.swap_remove(teller) }
+  save()
 }
 
 pub fn head_for(wanted: Goal) {
@@ -218,9 +222,16 @@ pub fn start(seed: Seed) {
   save()
 }
 
-// Another tab has played on.
+// Another tab has played on. If it has only changed a doubt, whatever is under way here goes on.
 fn catch_up() {
-  resume(copy @saved.value)
+  heard = copy @saved.value
+  if heard.seed == @land.seed and heard.roads == @roads_taken and heard.doubts != @doubts.keys() {
+    redraw(copy @shown)
+    @doubts = Set.of(heard.doubts)
+  } else {
+    resume(heard)
+  }
+
   update_atlas()
 }
 
@@ -232,12 +243,12 @@ fn resume(game: Saved) {
   (@goal, @walk, @earlier) = (none, none, none)
   if game.seed != @land.seed { @land = world.generate(game.seed) }
   @expedition = @land.replay(game.roads)
-  @doubts = Set()
+  @doubts = Set.of(game.doubts)
   @is_comparing = @expedition.is_map_true()
 }
 
 fn save() {
-  @saved.set(Saved { seed: @land.seed, roads: @expedition.journeys.map(journey => journey.road) })
+  @saved.set(Saved { seed: @land.seed, roads: @roads_taken, doubts: @doubts.keys() })
   update_atlas()
 }
 

@@ -1,6 +1,8 @@
 import test_tabs { BrowserTab, css, open_blank_tab, wait }
 import ./helpers { hunt, slow_days }
-import ./page_helpers { open_game, open_saved, tallies, town_at, visit, whereabouts }
+import ./page_helpers {
+  doubted, open_game, open_saved, roads_out, shown_days, tallies, town_at, visit, whereabouts,
+}
 
 with test_tabs
 
@@ -165,4 +167,80 @@ test "after any news, she goes on by the quickest way that the redrawn map has" 
   }
 
   expect traveler.chart.is_one_place(traveler.here, town) or traveler.is_map_true()
+}
+
+test "a doubt lasts through a journey, a reload and another tab, and not into a new game" {
+  set_time_limit(120s)
+  tab = open_game()
+  tab.click("Doubt Cosimo")
+  wait(0.5s)
+  tab.press_in("Travel to Farrow", "enter")
+  wait(0.5s)
+  expect whereabouts(tab)[0] == "Bound for Farrow" and tab.is_disabled("Doubt Oda")
+  wait(8s)
+  expect tallies(tab)[0] == "7" and doubted(tab) == ["Cosimo"]
+  expect roads_out(tab).has("Ansk: 6 days, not Cosimo’s 11")
+  expect roads_out(tab).has("Thole: 11 days, says Oda")
+
+  (screen, ansk) = (tab.screen(), town_at(tab, "Ansk"))
+  tab.reload()
+  second = open_game()
+  for other in [tab, second] {
+    expect other.screen() == screen and town_at(other, "Ansk") == ansk
+    expect doubted(other) == ["Cosimo"]
+  }
+
+  tab.click("Compare maps")
+  expect tab.texts(css(".roads > :nth-child(15) .days")) == ["11", "11"]
+  start_map(tab, "1")
+  wait(3s)
+  for other in [tab, second] {
+    expect doubted(other) == [] and shown_days(other)[14] == "11"
+  }
+}
+
+test "a doubt is saved as soon as it's ticked or cleared, and other tabs follow" {
+  (tab, second) = (open_game(), open_game())
+  for (name, ticked) in [("Oda", "Oda"), ("Piet", "Oda Piet"), ("Oda", "Piet")] {
+    tab.click("Doubt {name}")
+    tab.reload()
+    wait(3s)
+    expect doubted(tab).join(" ") == ticked and doubted(second) == doubted(tab)
+    expect shown_days(second) == shown_days(tab)
+    expect town_at(second, "Yarrow") == town_at(tab, "Yarrow")
+  }
+}
+
+test "a doubt from another tab doesn't stop her journey, and both tabs end with both" {
+  (walker, doubter) = (open_game(), open_game())
+  walker.click("Travel to Galata")
+
+  // She's on her first road, at its end while the map bends, or on her second.
+  wait(each(1s, 4.5s, 6s))
+  doubter.click("Doubt Oda")
+  wait(20s)
+  for tab in [walker, doubter] {
+    expect whereabouts(tab)[0] == "Galata" and tallies(tab)[0] == "14" and doubted(tab) == ["Oda"]
+  }
+
+  expect town_at(walker, "Yarrow") == town_at(doubter, "Yarrow")
+}
+
+test "a doubt from another tab doesn't close the comparison" {
+  (reader, doubter) = (open_game(), open_game())
+  reader.click("Compare maps")
+  doubter.click("Doubt Oda")
+  wait(3s)
+  reader.click("Back to the road")
+  expect doubted(reader) == ["Oda"]
+}
+
+test "a saved doubt of no merchant is passed over, and she can doubt though nothing can be saved" {
+  tab = open_blank_tab()
+  tab.store(:local, "expedition", `{"seed":1,"roads":[6],"doubts":[5,99,-1,5]}`)
+  tab.visit("/")
+  expect tallies(tab)[0] == "6" and doubted(tab) == ["Cosimo"]
+  tab.set_storage_full(true)
+  for name in ["Cosimo", "Oda"] { tab.click("Doubt {name}") }
+  expect doubted(tab) == ["Oda"]
 }
