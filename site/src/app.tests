@@ -100,6 +100,18 @@ test "the roads join the same towns before, during and after a redrawing" {
   expect drawn_links(tab) == links.map(link => link.replace("Korda", "Kessock"))
 }
 
+test "the roads join the same towns while doubts bend the map, one on top of another" {
+  set_time_limit(120s)
+  tab = open_saved(1, [5, 0, 0, 5, 4])
+  links = drawn_links(tab)
+  for name in ["Oda", "Bram", "Oda"] {
+    start = town_at(tab, "Yarrow")
+    tab.click("Doubt {name}")
+    wait(0.8s)
+    expect town_at(tab, "Yarrow") != start and drawn_links(tab) == links
+  }
+}
+
 test "a second click on a road doesn't take it twice" {
   tab = open_game()
   tab.click("Travel to Jorvale")

@@ -108,6 +108,9 @@ pub fn Chart.record(edit self, road: Int, leg: Leg) {
 // Gives a road's rumor other days.
 pub fn Chart.retell(edit self, road: Int, days: Days) {
   require 0 <= road < @roads.size
+  claim @places == old @places and @roads.size == old @roads.size
+  claim @roads[road] == Road { ..old @roads[road], rumor: Leg { ..old @roads[road].rumor, days } }
+  claim every other in 0..@roads.size { other == road or @roads[other] == old @roads[other] }
 
   @roads[road].rumor.days = days
 }

@@ -2,6 +2,7 @@
 // Which places a road joins is always read from the chart, so no redrawing can change that.
 import ./chart { Chart }
 import ./country
+import ./doubt { Doubts }
 import ./expedition { Expedition }
 import ./geometry { Point, bounds, point }
 import ./ink { Curve }
@@ -137,21 +138,26 @@ pub fn Drawing.days_at(self, chart: Chart, road: Int) -> Point {
   @curve_of(chart, road).at(0.5) + @days_shifts[road]
 }
 
-// At every moment of the redrawing that follows any journey, each road's line still runs between
-// the two places that it joined before. Nothing calls this, and it's here for its claim.
+// At every moment of the redrawing that follows any journey or any change of doubts, each road's
+// line still runs between the two places that it joined before. If she can't take the road, only
+// the doubts change. Nothing calls this, and it's here for its claim.
 pub fn keeps_roads_joined(
   land: World,
   real: Landscape,
   start: Expedition,
   taken: Int,
+  old_doubts: Doubts,
+  new_doubts: Doubts,
   share: F64,
 ) -> ProofOnly<Bool> {
   claim result
 
   var arrived = copy start
   _ = arrived.travel(taken)
-  shown = draw(land, real, start.chart).mix(draw(land, real, arrived.chart), share)
-  curves = List.filled_by(arrived.chart.roads.size, road => shown.curve_of(arrived.chart, road))
+  before = doubt.pencil_in(start.chart, old_doubts)
+  after = doubt.pencil_in(arrived.chart, new_doubts)
+  shown = draw(land, real, before).mix(draw(land, real, after), share)
+  curves = List.filled_by(after.roads.size, road => shown.curve_of(after, road))
   proof_only(
     every i,
     was in start.chart.roads {
@@ -159,4 +165,24 @@ pub fn keeps_roads_joined(
         and identical(curves[i].to, shown.towns[start.chart.places[was.to]])
     },
   )
+}
+
+// Clearing a doubt gives back exactly the drawing that she would have had without it.
+pub proof fn leaves_no_trace_of_doubt(
+  land: World,
+  real: Landscape,
+  told: Chart,
+  hand: Hand,
+  here: Int?,
+  without: Doubts,
+  cleared: Doubts,
+) {
+  require every teller: Int { cleared.has(teller) == without.has(teller) }
+  claim if draw(land, real, doubt.pencil_in(told, without), hand, here) returns expected {
+    if draw(land, real, doubt.pencil_in(told, cleared), hand, here) returns drawn {
+      identical(drawn, expected)
+    }
+  }
+
+  doubt.forgets_cleared_doubts(told, without, cleared)
 }
