@@ -197,7 +197,10 @@ test "the lettering is enlarged while the window is narrow" with test_tabs {
         else 0.0
     )
     expect sizes == [name_size, alias_size]
-    unit = tab.bounding_box(css(".map")).width / drawing.width
+
+    // The picture is fitted inside the map's box, by its width or its height.
+    box = tab.bounding_box(css(".map"))
+    unit = min(box.width / drawing.width, box.height / drawing.height)
     expect (tab.bounding_boxes(css(".days circle"))[0].width / unit).is_near(disc_size, 0.3)
   }
 }
