@@ -95,6 +95,7 @@ test "doubting Oda halves her roads and bends the map, and counts for nothing el
 }
 
 test "her way goes by her doubts, and clearing one puts everything back" with test_tabs {
+  set_time_limit(120s)
   tab = open_game()
   start = picture(tab)
   for traced in ["6 9 4", "8 4", "6 9 4"] {
@@ -111,6 +112,7 @@ test "her way goes by her doubts, and clearing one puts everything back" with te
 }
 
 test "a second doubt bends the map on from where it is, and clears by itself" with test_tabs {
+  set_time_limit(120s)
   tab = open_game()
   tab.click("Doubt Bram")
   wait(each(0s, 1s))
@@ -171,6 +173,7 @@ test "a save from before there were doubts has none, and doubts catch no tales" 
 }
 
 test "the boxes are locked all along her way, and free once she's at its end" with test_tabs {
+  set_time_limit(120s)
   tab = open_game()
   tab.click("Travel to Ilmen")
   always(

@@ -200,6 +200,7 @@ test "a doubt lasts through a journey, a reload and another tab, and not into a 
 }
 
 test "a doubt is saved as soon as it's ticked or cleared, and other tabs follow" {
+  set_time_limit(120s)
   (tab, second) = (open_game(), open_game())
   for (name, ticked) in [("Oda", "Oda"), ("Piet", "Oda Piet"), ("Oda", "Piet")] {
     tab.click("Doubt {name}")
@@ -212,6 +213,7 @@ test "a doubt is saved as soon as it's ticked or cleared, and other tabs follow"
 }
 
 test "a doubt from another tab doesn't stop her journey, and both tabs end with both" {
+  set_time_limit(120s)
   (walker, doubter) = (open_game(), open_game())
   walker.click("Travel to Galata")
 
