@@ -58,3 +58,66 @@ number, wrong route or panic was found.
   journey, traveling on as the map comes true, odd map numbers, and screens from 320 to 1920 wide.
 
 Only Chromium was tried, and its phones were emulated.
+
+## 2027-01-09, a second review, of 9a56790
+
+Two small bugs, both in the drawing, and both seen on the built page in Chromium. Neither changes a
+number, a route or a save. The code is as the review above found it, so its two bugs are still open.
+
+### Bugs, worst first
+
+**1. A doubt that's ticked while twins merge leaves their roads ending at no town, for a moment.**
+
+- Input: open a save of map 40 with roads 1, 16, 15, 3, so that she's in Norrow, and click Selvage.
+  About three quarters of a second after she arrives, while Selvage slides toward Pell, tick Doubt
+  Cosimo. The boxes are free by then.
+- Right answer: every road ends on a town all through the bend. SPEC.md says that the merged town
+  keeps every road of both, and README.md says that each road's line stays on its towns, even in "a
+  bend that starts in the middle of another".
+- What it did: Selvage vanished 2.4 days short of Pell. For 0.7 seconds the roads from Norrow and
+  Rushey met in open country, with her pin resting there, and then they slid onto Pell. The map at
+  rest is right. It also happens, less visibly, as Brannock merges into Ansk on map 1.
+
+**2. Land can hide part of the map's scale.**
+
+- Input: start map 2663, and look at the bottom left corner.
+- Right answer: the whole scale, since it's what she measures the map by.
+- What it did: Durazzo's island covers most of the first of its four days, and its words read "ur
+  days’ travel". On map 669, the coast clips the other end of it on the ending's last map.
+- How often: 20 of the 9,999 maps, in six drawings of each. That count comes from the drawing's
+  code, outside the browser.
+
+### For the owner to decide
+
+- **Pressing Enter twice on New map forgets a game, and there's no way back.** On map 1 at day 93,
+  two presses 0.12 seconds apart started a random map, before the warning could be read. On a phone,
+  "Set out" also comes up just under the Play again of a one-map atlas. A second tap there was
+  ignored after 0.4 seconds, but after 0.5 it gave up the game.
+- **With a wider font, a screen that's 320 wide scrolls sideways.** The ticket's case 6 holds in
+  Times, which is the last resort of the page's fonts. With the browser's serif set to DejaVu Serif,
+  a quarter wider, the page is 355 wide, and "Twin towns merged" and "Her best" are cut off. With
+  its condensed form, an eighth wider, it's 322. Screens of 360 and 390 fit. README.md names only
+  the map's lettering, where DejaVu Serif made names touch on 9 of 100 first maps on a phone.
+- **A click on the road under her pin can send her back along it.** On map 1, click Velm to Yarrow,
+  and again just after she arrives, while her pin is still halfway along. She returns to Velm, which
+  costs 8 days. A moment earlier, the same click costs nothing.
+- **On a low laptop screen, the map's frame changes during a game.** At 1366 by 650 on map 1,
+  Farrow's six roads make the page too tall, and its scroll bar takes 15 pixels from the frame.
+
+### What was tried, and held
+
+- Outside the browser, on all 9,999 maps: every step of the shortest way, for crowded towns and for
+  traveled roads off their length or heading. Its last map never had a crossing, and its average
+  town was always within a fifth of a day. In six drawings of each map, no monster was hidden by
+  land or by another monster, and no compass rose by land.
+- 1,220 random actions in real time, with and without reduced motion: clicks, keys, doubts, zooms,
+  dialogs and resizing, many of them during a journey or a bend. After every 20, the page at rest
+  was just what a reload gave. Nothing panicked or stuck.
+- Swipes and pinches that start on a town, on phones and tablets either way up, and right clicks.
+  None sent her anywhere. Also high contrast, a town with seven roads, and one by the zoom buttons.
+- The replay's slider with 136 journeys, after choosing a lost day, and during a journey. Sorting
+  the reckoning. Where the focus goes after a merger and at the ending.
+- The two maps that take most work to make up, 846 and 6467, which open in under 0.7 seconds.
+
+Only Chromium was tried, its phones were emulated, and the first three fonts that the page asks for
+weren't installed, nor was Georgia.
