@@ -94,7 +94,7 @@ number, a route or a save. The code is as the review above found it, so its two 
   "Set out" also comes up just under the Play again of a one-map atlas. A second tap there was
   ignored after 0.4 seconds, but after 0.5 it gave up the game.
 - **With a wider font, a screen that's 320 wide scrolls sideways.** The ticket's case 6 holds in
-  Times, which is the last resort of the page's fonts. With the browser's serif set to DejaVu Serif,
+  Times, which is what the tests' browser shows. With the browser's serif set to DejaVu Serif,
   a quarter wider, the page is 355 wide, and "Twin towns merged" and "Her best" are cut off. With
   its condensed form, an eighth wider, it's 322. Screens of 360 and 390 fit. README.md names only
   the map's lettering, where DejaVu Serif made names touch on 9 of 100 first maps on a phone.
@@ -119,5 +119,5 @@ number, a route or a save. The code is as the review above found it, so its two 
   the reckoning. Where the focus goes after a merger and at the ending.
 - The two maps that take most work to make up, 846 and 6467, which open in under 0.7 seconds.
 
-Only Chromium was tried, its phones were emulated, and the first three fonts that the page asks for
-weren't installed, nor was Georgia.
+Only Chromium was tried, its phones were emulated, and none of the fonts that the page names was
+installed.
