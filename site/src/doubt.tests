@@ -94,6 +94,21 @@ test "doubting Oda halves her roads and bends the map, and counts for nothing el
   expect tab.is_visible("A new map") and tab.count(css(".warning")) == 0
 }
 
+test "a right doubt draws its road shorter, and clearing it puts every town back" with test_tabs {
+  set_time_limit(120s)
+  tab = open_saved(31, [])
+  towns = tab.texts(css(".town .name"))
+  (start, before) = (towns.map(town => town_at(tab, town)), days_apart(tab, "Dunmarrow", "Calder"))
+  tab.click("Doubt Oda")
+  wait(3s)
+  expect tab.texts(css(".guessed .days")) == ["4", "7", "4", "5"]
+  expect days_apart(tab, "Dunmarrow", "Calder") < min(before, 7.0)
+
+  tab.click("Doubt Oda")
+  wait(3s)
+  expect towns.map(town => town_at(tab, town)) == start
+}
+
 test "her way goes by her doubts, and clearing one puts everything back" with test_tabs {
   set_time_limit(120s)
   tab = open_game()

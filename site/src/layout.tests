@@ -1,5 +1,8 @@
 import ./chart { Leg }
+import ./compass { Heading }
+import ./doubt { Doubts }
 import ./helpers { charts_of, hunt, wander }
+import ./lore { Merchant }
 import ./world { Seed, World }
 
 fn drawn_days(chart: Chart) -> List<F64> {
@@ -141,4 +144,49 @@ test "a traveled road keeps its days and its heading, even if no map has room fo
   chart.record(0, Leg { days: 1, heading: :n })
   step = spots(chart)[1] - spots(chart)[0]
   expect step.length().is_near(1.0, 0.1) and -step.y > step.x.abs()
+}
+
+fn road_between(land: World, from: Str, to: Str) -> Int {
+  land.roads.find_where(
+    road => (land.names[road.from].text, land.names[road.to].text) == (from, to)
+  ) else panic("no road runs from {from} to {to}")
+}
+
+// The halved roads that one more doubt draws over two days longer than both their guess and their
+// length before.
+fn stretched_by(told: Chart, teller: Int, others: Doubts = Set()) -> List<Int> {
+  penciled = doubt.pencil_in(told, Set.of(others.keys() + [teller]))
+  (before, after) = (drawn_days(doubt.pencil_in(told, others)), drawn_days(penciled))
+  List.filled_by(told.roads.size, i => i).filter(i => {
+    road = penciled.roads[i]
+    road.teller == teller
+      and not road.is_traveled()
+      and after[i] > max(F64(road.rumor.days), before[i]) + 2.0
+  })
+}
+
+test "a right doubt of Oda brings Calder nearer to Dunmarrow, and crosses no roads" {
+  land = world.generate(31)
+  (told, road) = (land.set_out().chart, road_between(land, "Calder", "Dunmarrow"))
+  penciled = doubt.pencil_in(told, Set.of([0]))
+  expect drawn_days(penciled)[road] < min(drawn_days(told)[road], 7.0)
+  expect crossings(spots(penciled), penciled.roads) == 0
+}
+
+test "no halved road is stretched by the doubts that once stretched one" {
+  (seed, name) = each((619, "Piet"), (1639, "Yusra"), (1684, "Ilse"))
+  teller = Merchant.all.find_where(merchant => merchant.title == name) else panic("who's {name}?")
+  expect stretched_by(world.generate(seed).set_out().chart, teller) == []
+}
+
+test "late in a game, the rumor from Selvage to Lusk is drawn near its days and its heading" {
+  land = world.generate(9037)
+  played = land.replay([5, 18, 17, 2, 3, 14, 15, 4, 8, 10, 18, 19])
+  expect played.days_gone() == 73 and played.tall_tales().found == 7
+
+  (road, points) = (played.chart.roads[road_between(land, "Selvage", "Lusk")], spots(played.chart))
+  (step, said) = (points[road.to] - points[road.from], geometry.toward(Heading.sse.radians()))
+  expect road.believed() == Leg { days: 10, heading: :sse }
+  expect 7.0 < step.length() < 13.0 and step.dot(said) > step.cross(said).abs()
+  expect crossings(points, played.chart.roads) == 0
 }
