@@ -12,4 +12,5 @@ check() {
 
 check site/src/world.tests 'is_unchanged(each(0..20))' 20
 check site/src/drawing.tests 'is_sound(each(1..=9999))' 9999
+check site/src/layout.tests 'honors_each_doubt(each(1..=9999))' 9999
 check site/src/shortest.tests 'has_exact_way(each(1..=9999))' 9999

@@ -1,7 +1,7 @@
 import ./chart { Leg }
 import ./compass { Heading }
 import ./doubt { Doubts }
-import ./helpers { charts_of, hunt, wander }
+import ./helpers { charts_of, doubts_of, hunt, wander }
 import ./lore { Merchant }
 import ./world { Seed, World }
 
@@ -189,4 +189,52 @@ test "late in a game, the rumor from Selvage to Lusk is drawn near its days and 
   expect road.believed() == Leg { days: 10, heading: :sse }
   expect 7.0 < step.length() < 13.0 and step.dot(said) > step.cross(said).abs()
   expect crossings(points, played.chart.roads) == 0
+}
+
+// Whether every halved road of a first map is drawn within two days over its guess, whatever its
+// length was before. slow/every_map.sh asks this of every map.
+fn honors_guesses(land: World, doubts: Doubts) -> Bool {
+  penciled = doubt.pencil_in(land.set_out().chart, doubts)
+  drawn = drawn_days(penciled)
+  for i, road in penciled.roads {
+    if doubts.has(road.teller) and drawn[i] > F64(road.rumor.days) + 2.0 { return false }
+  }
+
+  true
+}
+
+fn honors_each_doubt(seed: Seed) -> Bool {
+  land = world.generate(seed)
+  [0, 1, 2, 3, 4, 5].all(teller => honors_guesses(land, Set.of([teller])))
+}
+
+test "at day 0, no one doubt draws a road over two days longer than its guess" (seed: Seed) {
+  set_time_limit(120s)
+  expect honors_each_doubt(seed)
+}
+
+test "at day 0, nor do any doubts together" (seed: Seed, choice: u8) {
+  set_time_limit(120s)
+  expect honors_guesses(world.generate(seed), doubts_of(choice))
+}
+
+// Tales can contradict each other, so not every map can fit them.
+test "in whole games, few maps belie a rumor, stretch a halved road or cross their roads" {
+  set_time_limit(120s)
+  var maps = 0, belying = 0, stretching = 0, crossed = 0
+  for number in 1..=50 {
+    land = world.generate(Seed(number))
+    for step, told in charts_of(land, hunt(land, number)) {
+      if not stretched_by(told, step % 6).is_empty() { stretching += 1 }
+      for chart in [told, doubt.pencil_in(told, Set.of([step % 6]))] {
+        points = spots(chart)
+        shares = chart.roads.map(road => length(points, road) / F64(road.believed().days))
+        maps += 1
+        if not shares.all(share => 0.5 <= share <= 2.0) { belying += 1 }
+        if crossings(points, chart.roads) > 0 { crossed += 1 }
+      }
+    }
+  }
+
+  expect belying <= maps / 200 and stretching <= maps / 1000 and crossed <= maps / 500
 }
