@@ -9,7 +9,8 @@ pub type Days = Int where it >= 1
 // How long a road is, and which way it runs from its start.
 pub data Leg { days: Days, heading: Heading }
 
-pub data Road { from: Int, to: Int, teller: Int, rumor: Leg, traveled: Leg? = none }
+// If a road `is_guessed`, its rumor has her guess at the days, in place of the teller's.
+pub data Road { from: Int, to: Int, teller: Int, rumor: Leg, traveled: Leg? = none, is_guessed: Bool = false }
 
 // The leg that the map shows, and is drawn to fit.
 pub fn Road.believed(self) -> Leg {
@@ -105,14 +106,15 @@ pub fn Chart.record(edit self, road: Int, leg: Leg) {
   @roads[road].traveled = leg
 }
 
-// Gives a road's rumor other days.
-pub fn Chart.retell(edit self, road: Int, days: Days) {
+// Puts her guess in place of a rumor's days.
+pub fn Chart.guess(edit self, road: Int, days: Days) {
   require 0 <= road < @roads.size
   claim @places == old @places and @roads.size == old @roads.size
-  claim @roads[road] == Road { ..old @roads[road], rumor: Leg { ..old @roads[road].rumor, days } }
+  claim @roads[road] == Road { ..old @roads[road], rumor: Leg { ..old @roads[road].rumor, days }, is_guessed: true }
   claim every other in 0..@roads.size { other == road or @roads[other] == old @roads[other] }
 
   @roads[road].rumor.days = days
+  @roads[road].is_guessed = true
 }
 
 // Makes one place of two, which is then known as the first was.

@@ -13,22 +13,22 @@ fn guess(told: Days) -> Days {
   max(told.ceil_div(2), least_guess)
 }
 
-// A traveled distance outranks a guess, as it does a rumor.
-pub fn is_guessed(road: Road, doubts: Doubts) -> Bool {
-  doubts.has(road.teller) and not road.is_traveled()
-}
-
 // The chart with her guesses in place of the rumors that she doubts.
 pub fn pencil_in(told: Chart, doubts: Doubts) -> Chart {
-  // No place or road is added, lost or moved, and nothing changes but the days of rumors.
+  // No place or road is added, lost or moved, and nothing changes but the days of rumors, and
+  // whether they're marked as guesses.
   claim result.places == told.places and result.roads.size == told.roads.size
   claim every i, was in told.roads {
-    result.roads[i] == Road { ..was, rumor: Leg { ..was.rumor, days: result.roads[i].rumor.days } }
+    result.roads[i] == Road {
+      ..was,
+      rumor: Leg { ..was.rumor, days: result.roads[i].rumor.days },
+      is_guessed: result.roads[i].is_guessed,
+    }
   }
 
   claim every i, was in told.roads {
     if doubts.has(was.teller) and was.traveled is none {
-      result.roads[i].believed().days == guess(was.rumor.days)
+      result.roads[i].believed().days == guess(was.rumor.days) and result.roads[i].is_guessed
     }
   }
 
@@ -42,7 +42,10 @@ pub fn pencil_in(told: Chart, doubts: Doubts) -> Chart {
 
   var penciled = copy told
   for i, road in told.roads {
-    if is_guessed(road, doubts) { penciled.retell(i, guess(road.rumor.days)) }
+    // A traveled distance outranks a guess, as it does a rumor.
+    if doubts.has(road.teller) and not road.is_traveled() {
+      penciled.guess(i, guess(road.rumor.days))
+    }
   }
 
   penciled

@@ -33,6 +33,7 @@ test "doubts change only the days of their merchants' untraveled roads, and no v
     var expected = copy road
     if doubts.has(road.teller) and road.traveled is none {
       expected.rumor.days = max(road.rumor.days - road.rumor.days / 2, 4)
+      expected.is_guessed = true
     }
 
     expect penciled.roads[i] == expected

@@ -1,5 +1,4 @@
 // The map that she plays on.
-import ./doubt
 import ./drawing
 import ./game
 import ./geometry { Point }
@@ -86,7 +85,7 @@ pub view LiveMap(picked: Int?) {
             chart={@chart}
             index={index}
             drawing={game.shown}
-            class.guessed={doubt.is_guessed(road, game.doubts)}
+            class.guessed={road.is_guessed}
             class.picked={picked == road.teller}
             class.traced={@traced.has(index) or (game.is_walking and game.walk?.road == index)}
           />

@@ -1,6 +1,5 @@
 // Where she is, and a button for each road that leads out of it.
 import ./compass { Heading }
-import ./doubt
 import ./game
 import ./lore { Merchant }
 
@@ -25,7 +24,7 @@ pub view Whereabouts() {
       <h2>"Bound for {destination(walk.road)}"</h2>
       <p>
         "Day {day} of "
-        if doubt.is_guessed(road, game.doubts) {
+        if road.is_guessed {
           "a guessed "
         } else if not road.is_traveled() {
           "a rumored "
