@@ -12,6 +12,9 @@ import ./geometry { Point, distance, point, pull }
 // lettering.
 const elbow_room = 3.6
 
+// How many more maps the scribe draws, at most, to be rid of a flaw.
+const most_drafts = 16
+
 // Returns a spot for every name. The names of a merged town share one, so all their roads meet.
 pub fn spots(chart: Chart) -> List<Point> {
   claim result.size == chart.places.size
@@ -40,7 +43,8 @@ pub proof fn ignores_outranked_rumors(a: Chart, b: Chart) {
 
 fn lay_out(name_count: Size, roads: [Road], places: [Int]) -> List<Point> {
   arranged = arrange(name_count, roads, places)
-  reconcile(arranged, roads, places) else make_room(arranged, roads, places)
+  fit = reconcile(arranged, roads, places) else make_room(arranged, roads, places)
+  mended(fit, roads, places)
 }
 
 // Whether no roads cross, and the map is small enough in days to be drawn at a good size. This
@@ -164,6 +168,88 @@ fn eased(start: [Point], roads: [Road], places: [Int], most_crossings: Int) -> L
   }
 
   none
+}
+
+// Springs can jam where a better map exists. So while the map has a flaw, the scribe draws other
+// drafts, and keeps any that's fit to show and has fewer. He first works on the map that he has,
+// and then starts afresh, with less and less faith in the rumors, since it's tall tales that crowd
+// him.
+fn mended(take best: List<Point>, roads: [Road], places: [Int]) -> List<Point> {
+  for attempt in 0..most_drafts {
+    if flaws(best, roads) == Flaws {} { break }
+    start = if attempt == 0 { copy best } else { sketched_afresh(best, roads, places, attempt) }
+    draft = settled(start, roads, places, 1.0 - F64(attempt) / 24.0)
+    if is_fit(draft, roads, places) and flaws(draft, roads) < flaws(best, roads) { best = draft }
+  }
+
+  best
+}
+
+// Maps are compared by the first count that differs, so no crossing is ever added to be rid of
+// another kind.
+type Flaws { crossings: Int = 0, stretched_guesses: Int = 0, belied_rumors: Int = 0 }
+Flaws is Ordered
+
+fn flaws(points: [Point], roads: [Road]) -> Flaws {
+  Flaws {
+    crossings: crossings(points, roads),
+    stretched_guesses: roads.count(road => is_stretched_guess(points, road)),
+    belied_rumors: roads.count(road => is_belied(points, road)),
+  }
+}
+
+// A guess may be drawn two days too long. This allows a little less, which leaves room to round.
+fn is_stretched_guess(points: [Point], road: Road) -> Bool {
+  road.is_guessed and length(points, road) > F64(road.believed().days) + 1.9
+}
+
+// Whether a road is drawn at over twice or under half its days, or runs away from its heading.
+fn is_belied(points: [Point], road: Road) -> Bool {
+  not (0.5 <= length(points, road) / F64(road.believed().days) <= 2.0)
+    or agreement(points, road) < 0.0
+}
+
+// A sketch by the headings alone, in which every rumor gets the days of some ordinary road.
+fn sketched_afresh(start: [Point], roads: [Road], places: [Int], attempt: Int) -> List<Point> {
+  var points: List<Point> = copy start, ordinary: List<Road> = copy roads, rng = random.new(attempt)
+  for edit road in ordinary { road.rumor.days = rng.between(4, 10) }
+  for _ in 0..100 { sketch(edit points, ordinary, places, 10.0) }
+  points
+}
+
+// Lets a draft come to rest, with each rumor taken at `faith` times its days, though no road is
+// under 4. The springs let go before the end, which leaves the towns their room.
+fn settled(take points: List<Point>, roads: [Road], places: [Int], faith: F64) -> List<Point> {
+  var discounted: List<Road> = copy roads
+  for edit road in discounted {
+    if road.is_guessed { continue }
+    road.rumor.days = (F64(road.rumor.days) * faith).round().to_int_clamped(4, 99)
+  }
+
+  for round in 0..60 {
+    untangle(edit points, roads)
+    if round < 40 { relax(edit points, discounted, 1.0) }
+    spread_out(edit points, roads, places)
+    rein_in(edit points, roads, faith)
+    hold_traveled(edit points, roads)
+  }
+
+  for _ in 0..400 { hold_traveled(edit points, roads) }
+  points
+}
+
+// Keeps each road well short of being a flaw, though a rumor may shrink further as faith runs out.
+fn rein_in(edit points: [Point], roads: [Road], faith: F64) {
+  for road in roads {
+    leg = road.believed()
+    days = F64(leg.days)
+    least = min(0.6, 0.8 * faith) * days
+    most = if road.is_guessed { days + 1.5 } else { 1.7 * days }
+    pull(edit points, road.from, road.to, length(points, road).clamp(least, most), 1.0)
+    if agreement(points, road) < 0.85 {
+      geometry.swing(edit points, road.from, road.to, leg.heading, 0.1)
+    }
+  }
 }
 
 fn is_fit(points: [Point], roads: [Road], places: [Int]) -> Bool {
