@@ -17,11 +17,24 @@ fn open_under_way(width: Int, height: Int) -> BrowserTab {
 
 fn day_and_map(tab: BrowserTab) -> (Text, Text) { (tallies(tab)[0], targets(tab)[0]) }
 
-// Taps a point of the screen, which has to be on this control.
-fn tap_at(tab: BrowserTab, control: Str, at: Point) {
-  box = tab.bounding_box(control)
-  tab.finger_down(control, at.x - box.x, at.y - box.y)
-  tab.finger_up()
+type Way = enter | space | click | tap
+
+// Presses whatever has the focus, or whatever is at a point of the screen.
+fn press_by(tab: BrowserTab, way: Way, at: Point) {
+  top = css(if tab.count(css("dialog")) == 0 { "html" } else { "dialog:last-of-type" })
+  box = tab.bounding_box(top)
+  match way {
+    :enter | :space => tab.press(way.name)
+    :click => {
+      tab.point_at(top, at.x - box.x, at.y - box.y)
+      tab.pointer_down()
+      tab.pointer_up()
+    }
+    :tap => {
+      tab.finger_down(top, at.x - box.x, at.y - box.y)
+      tab.finger_up()
+    }
+  }
 }
 
 fn middle_of(tab: BrowserTab, control: Str) -> Point {
@@ -51,12 +64,83 @@ test "two taps on Play again keep her game, and Set out still works after a mome
   tab.tap("Atlas")
   wait(1s)
   spot = middle_of(tab, "Play again")
-  tap_at(tab, "Play again", spot)
+  press_by(tab, :tap, spot)
   wait(0.6s)
-  tap_at(tab, "Set out", spot)
+  press_by(tab, :tap, spot)
   expect day_and_map(tab) == ("14", "Map 1")
 
   wait(2s)
-  tap_at(tab, "Set out", spot)
+  press_by(tab, :tap, spot)
   expect day_and_map(tab) == ("0", "Map 1") and targets(tab)[2] == "Her best 103"
+}
+
+// Every button that asks whether to give up her game.
+const askers: List<Text> = ["New map", "Play again"]
+
+fn focus_on(tab: BrowserTab, asker: Str) {
+  if asker == "Play again" { tab.press_in("Atlas", "enter") }
+  wait(1s)
+  tab.focus(asker)
+}
+
+test "however the question was asked, no run of the same press answers it" {
+  set_time_limit(180s)
+  (width, height) = each((320, 640), (390, 800), (1280, 800))
+  tab = open_under_way(width, height)
+  for asker in askers {
+    for way in Way.all {
+      tab.reload()
+      focus_on(tab, asker)
+      spot = middle_of(tab, asker)
+      for i, gap in [0s, 1s, 0.05s, 0.6s, 0.9s] {
+        wait(gap)
+
+        // A hand is never quite still.
+        press_by(tab, way, spot + F64(i % 2) * geometry.point(9.0, -6.0))
+        expect i > 0 or tab.is_visible("Her 14 days on this map will be forgotten.")
+        expect day_and_map(tab) == ("14", "Map 1")
+      }
+    }
+  }
+}
+
+test "nor does holding the key down, however slowly it repeats" {
+  set_time_limit(120s)
+  tab = open_under_way(1280, 800)
+  focus_on(tab, each(askers))
+  tab.key_down("enter")
+  for gap in [2s, 0.03s, 0.03s] {
+    wait(gap)
+    tab.key_repeat("enter")
+    expect day_and_map(tab) == ("14", "Map 1")
+  }
+}
+
+test "she can choose Set out at once, by any other press" {
+  set_time_limit(120s)
+  tab = open_under_way(1280, 800)
+  asker = each(askers)
+  for way in Way.all {
+    store_save(tab, 1, [5, 2])
+    focus_on(tab, asker)
+    press_by(tab, way, middle_of(tab, asker))
+    wait(0.3s)
+    for _ in 0..2 {
+      if way is :enter | :space and not tab.is_focused("Set out") { tab.press("tab") }
+    }
+
+    press_by(tab, way, middle_of(tab, "Set out"))
+    expect tallies(tab)[0] == "0" and tab.count(css("dialog")) == 0
+  }
+}
+
+test "Enter takes the number that's offered after a pause, or at once if there's nothing to lose" {
+  set_time_limit(120s)
+  (taken, pause) = each((2, 1.5s), (0, 0s))
+  tab = open_saved(1, [5, 2][..taken])
+  tab.press_in("New map", "enter")
+  number = tab.value("Map number From 1 to 9999")
+  wait(pause)
+  tab.press("enter")
+  expect day_and_map(tab) == ("0", "Map {number}") and tab.count(css("dialog")) == 0
 }
