@@ -7,11 +7,13 @@ import ./map_frame { MapFrame }
 import ./merchants { Merchants }
 import ./new_map { NewMap }
 import ./porthole { Porthole }
+import ./press { Press }
 import ./roads_out { RoadsOut, Whereabouts }
 import ./shelf
 
 view Page() {
-  var is_choosing_map = false
+  // While she's choosing a map, this is the press that asked for one.
+  var asked_for_map: Press? = none
   var is_reading_atlas = false
 
   <div class="desk" class.playing={not game.is_comparing}>
@@ -26,13 +28,13 @@ view Page() {
           if game.is_comparing { "Back to the road" } else { "Compare maps" }
         </button>
         <button on.click={@is_reading_atlas = true}>"Atlas"</button>
-        <button class.primary={game.expedition.is_map_true()} on.click={@is_choosing_map = true}>
+        <button class.primary={game.expedition.is_map_true()} on.click={@asked_for_map = Press.of(event)}>
           "New map"
         </button>
       </nav>
     </header>
     if game.is_comparing { <Ending key={game.land.seed}/> } else { <Table key={game.land.seed}/> }
-    if @is_choosing_map { <NewMap on.close={@is_choosing_map = false}/> }
+    if @asked_for_map is some(asked_by) { <NewMap asked_by={asked_by} on.close={@asked_for_map = none}/> }
     if @is_reading_atlas { <AtlasPage on.close={@is_reading_atlas = false}/> }
   </div>
 }

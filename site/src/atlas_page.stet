@@ -2,7 +2,8 @@
 import widgets/dialog
 import ./atlas { Entry }
 import ./game
-import ./new_map { Forgetting }
+import ./new_map { StartOver }
+import ./press { Press }
 import ./seal
 import ./shelf
 import ./sketch
@@ -10,7 +11,7 @@ import ./wax_seal { WaxSeal }
 import ./world { Seed }
 
 pub view AtlasPage(on.close) {
-  var asking_about: Seed? = none
+  var asking_about: (Seed, Press)? = none
   live entries = shelf.atlas.by_number()
 
   fn start(seed: Seed) {
@@ -18,8 +19,8 @@ pub view AtlasPage(on.close) {
     on.close()
   }
 
-  fn play_again(seed: Seed) {
-    if game.is_under_way { @asking_about = seed } else { start(seed) }
+  fn play_again(seed: Seed, asked_by: Press) {
+    if game.is_under_way { @asking_about = (seed, asked_by) } else { start(seed) }
   }
 
   <dialog.Dialog class="atlas" aria-label="Her atlas" on.close={on.close()}>
@@ -37,26 +38,21 @@ pub view AtlasPage(on.close) {
     } else {
       <ol>
         for entry in @entries key entry.seed {
-          <Leaf entry={entry} on.play={play_again(entry.seed)}/>
+          <Leaf entry={entry} on.play={play_again(entry.seed, value)}/>
         }
       </ol>
     }
   </dialog.Dialog>
-  if @asking_about is some(seed) {
+  if @asking_about is some((seed, asked_by)) {
     <dialog.AlertDialog aria-label="Give up this game?" on.close={@asking_about = none}>
-      <form on.submit={start(seed)}>
+      <StartOver asked_by={asked_by} on.start={start(seed)} on.cancel={@asking_about = none}>
         <h2>"Give up this game?"</h2>
-        <Forgetting/>
-        <footer>
-          <button type="button" on.click={@asking_about = none}>"Cancel"</button>
-          <button class="primary">"Set out"</button>
-        </footer>
-      </form>
+      </StartOver>
     </dialog.AlertDialog>
   }
 }
 
-view Leaf(entry: Entry, on.play) {
+view Leaf(entry: Entry, on.play: Press) {
   <li>
     <svg viewBox="0 0 {sketch.width} {sketch.height}" role="img" aria-label="Its true coast">
       <path d={entry.coast}/>
@@ -67,6 +63,8 @@ view Leaf(entry: Entry, on.play) {
       <p>"Fewest possible " <b>"{entry.fewest}"</b></p>
     </div>
     <WaxSeal seal={seal.award(entry.best, entry.fewest)}/>
-    <button aria-describedby="map-{entry.seed}" on.click={on.play()}>"Play again"</button>
+    <button aria-describedby="map-{entry.seed}" on.click={on.play(Press.of(event))}>
+      "Play again"
+    </button>
   </li>
 }
