@@ -1,4 +1,5 @@
-import test_tabs { css, open_tab }
+import test_tabs { BrowserTab, css, open_tab, wait }
+import ./lore { Merchant }
 import ./page_helpers { open_game, open_saved, quick_win, visit }
 
 with test_tabs
@@ -84,4 +85,43 @@ test "no verdict moves the map's frame or is cut off, at any width" {
       expect word.x + word.width <= buttons[i].x + buttons[i].width
     }
   }
+}
+
+// Whether a part of the page is wholly on a screen of this height, and clear of the parchment.
+fn is_beside_map(tab: BrowserTab, part: Str, height: Int) -> Bool {
+  (box, map) = (tab.bounding_box(part), tab.bounding_box(css(".map")))
+  [box, map].all(it => 0.0 <= it.y and it.y + it.height <= F64(height))
+    and not box.overlaps(tab.bounding_box(css(".parchment")))
+}
+
+// Scrolls a part to just above the bottom of the screen, or as near to there as the page allows.
+fn scroll_to(tab: BrowserTab, part: Str, height: Int) {
+  box = tab.bounding_box(part)
+  tab.scroll_by(css(".zoomable-buttons"), 0.0, box.y + box.height + 4.0 - F64(height))
+}
+
+fn expect_map_beside_boxes(tab: BrowserTab, width: Int, height: Int) {
+  tab.resize(width, height)
+  scroll_to(tab, css(".porthole"), height)
+  expect is_beside_map(tab, css(".porthole"), height)
+  for merchant in Merchant.all {
+    box = "Doubt {merchant.title}"
+    scroll_to(tab, box, height)
+    expect is_beside_map(tab, box, height)
+
+    // The click would fail if anything lay over the box.
+    (before, was_ticked) = (tab.bounding_box(box), tab.is_checked(box))
+    tab.click(box)
+    expect tab.is_checked(box) != was_ticked
+    expect tab.bounding_box(box) == before and is_beside_map(tab, box, height)
+  }
+
+  wait(2s)
+  expect is_beside_map(tab, "Doubt Cosimo", height) and not tab.overflows_horizontally(css("html"))
+}
+
+test "on a phone she can see the whole map with any box as she ticks it, or with the window" {
+  set_time_limit(180s)
+  (width, height) = each((320, 640), (390, 800))
+  expect_map_beside_boxes(open_saved(1, [5, 2][..each(0, 2)]), width, height)
 }
