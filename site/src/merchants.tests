@@ -125,3 +125,28 @@ test "on a phone she can see the whole map with any box as she ticks it, or with
   (width, height) = each((320, 640), (390, 800))
   expect_map_beside_boxes(open_saved(1, [5, 2][..each(0, 2)]), width, height)
 }
+
+test "so can she on any upright screen, even a square one, in a town with six roads" {
+  set_time_limit(180s)
+  (width, height) =
+    each((320, 1400), (545, 640), (640, 640), (768, 1024), (928, 928), (929, 930), (1024, 1366))
+  expect_map_beside_boxes(open_saved(1, [5]), width, height)
+}
+
+test "tabbing either way never leaves the focus hidden under the map" {
+  set_time_limit(180s)
+  tab = open_saved(1, [5])
+  tab.resize(320, 640)
+  tab.focus("Zoom in")
+  for key in ["tab", "shift+tab"] {
+    var stops = 0
+    while not tab.is_focused(if key == "tab" { "Doubt Cosimo" } else { "Zoom in" }) {
+      tab.press(key)
+      if tab.count(css(".parchment :focus")) > 0 { continue }
+      stops += 1
+      expect not tab.bounding_box(css(":focus")).overlaps(tab.bounding_box(css(".parchment")))
+    }
+
+    expect stops >= 17  // There are six roads, and each merchant has a button and a box.
+  }
+}
