@@ -28,13 +28,18 @@ view Page() {
           if game.is_comparing { "Back to the road" } else { "Compare maps" }
         </button>
         <button on.click={@is_reading_atlas = true}>"Atlas"</button>
-        <button class.primary={game.expedition.is_map_true()} on.click={@asked_for_map = Press.of(event)}>
+        <button
+          class.primary={game.expedition.is_map_true()}
+          on.click={@asked_for_map = Press.of(event)}
+        >
           "New map"
         </button>
       </nav>
     </header>
     if game.is_comparing { <Ending key={game.land.seed}/> } else { <Table key={game.land.seed}/> }
-    if @asked_for_map is some(asked_by) { <NewMap asked_by={asked_by} on.close={@asked_for_map = none}/> }
+    if @asked_for_map is some(asked_by) {
+      <NewMap asked_by={asked_by} on.close={@asked_for_map = none}/>
+    }
     if @is_reading_atlas { <AtlasPage on.close={@is_reading_atlas = false}/> }
   </div>
 }
