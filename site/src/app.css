@@ -63,3 +63,16 @@ aside { grid-row: span 2; display: flex; flex-direction: column; gap: 0.6rem; mi
 
   aside { display: grid; grid-template-columns: auto minmax(0, 1fr); gap: 0.4rem 0.9rem; align-items: start; grid-row: auto; }
 }
+
+/* On an upright one the map stays at the top, so she can watch it as she uses what scrolls under it. */
+@media (max-width: 58rem) and (orientation: portrait) {
+  .table { display: flex; flex-direction: column; --map-height: min(72vw, 60svh); }
+  .parchment { position: sticky; top: 0; z-index: 1; margin: 0 -0.6rem -0.25rem; padding: 0 0.6rem 0.25rem; background: var(--desk); }
+  .parchment :global(.zoomable-frame) { width: 100%; max-height: var(--map-height); }
+
+  /* The paper's grain stays on top of it. */
+  :global(body)::after { z-index: 1; }
+
+  /* Whatever is tabbed to is scrolled clear of the map and its buttons. */
+  .parchment ~ :global(*) :global(*) { scroll-margin-top: calc(var(--map-height) + 3rem); }
+}
