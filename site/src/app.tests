@@ -1,8 +1,9 @@
 import test_tabs { BoundingBox, BrowserTab, css, open_tab, wait }
 import ./geometry { distance }
+import ./ink
 import ./page_helpers {
-  open_game, open_saved, points_in, quick_win, reach, silver_on_57, store_save, tallies, targets,
-  town_at, visit, whereabouts,
+  doubted, open_game, open_saved, points_in, quick_win, reach, silver_on_57, store_save, tallies,
+  targets, town_at, visit, whereabouts,
 }
 import ./world
 
@@ -110,6 +111,41 @@ test "the roads join the same towns while doubts bend the map, one on top of ano
     wait(0.8s)
     expect town_at(tab, "Yarrow") != start and drawn_links(tab) == links
   }
+}
+
+// The towns that are shown where a road's line ends.
+fn towns_at_end(tab: BrowserTab, road: Int, is_far_end: Bool) -> List<Text> {
+  curve = points_in(tab, ".roads > :nth-child({road + 1}) .track", "d")
+  tab.texts(css(".town[transform='{ink.translate(curve[if is_far_end { 2 } else { 0 }])}'] .name"))
+}
+
+test "a doubt while Selvage slides into Pell leaves its roads on one of the two" {
+  set_time_limit(120s)
+  tab = open_saved(40, [1, 16, 15, 3])
+  doubter = if each(false, true) { open_game() } else { tab }
+  land = world.generate(40)
+  selvage = land.names.find_where(name => name.text == "Selvage") else panic("it's on map 40")
+  roads = land.set_out().chart.roads_at(selvage)
+  expect roads.size == 2 and whereabouts(tab)[0] == "Norrow" and tallies(tab)[0] == "24"
+
+  reach(tab, "Selvage")
+  always(
+    () => roads.all(road => {
+      towns_at_end(tab, road, land.roads[road].to == selvage)
+        .any(town => town is "Selvage" | "Pell")
+    }),
+    () => {
+      wait(0.75s)
+      doubter.click("Doubt Cosimo")
+      wait(3s)
+    },
+  )
+
+  expect tallies(tab)[0] == "32" and tallies(tab)[2] == "1 of 3"
+  expect doubted(tab) == ["Cosimo"] and tab.count(css(".town")) == 16
+  (screen, pell) = (tab.screen(), town_at(tab, "Pell"))
+  tab.reload()
+  expect tab.screen() == screen and town_at(tab, "Pell") == pell
 }
 
 test "a second click on a road doesn't take it twice" {
