@@ -148,6 +148,38 @@ test "a doubt while Selvage slides into Pell leaves its roads on one of the two"
   expect tab.screen() == screen and town_at(tab, "Pell") == pell
 }
 
+type Interruption = doubt | second_thoughts | other_tab | setting_out | comparing
+
+// The claim in live_map.stet is tested on each frame of these.
+test "whatever interrupts a merger, and whenever, every road ends on a town that's shown" {
+  set_time_limit(120s)
+  tab = open_saved(1, [5, 0, 0, 5])
+  reach(tab, "Kessock")
+  wait(each(0.3s, 1.3s))
+  match each(Interruption.all) {
+    :doubt => tab.click("Doubt Oda")
+    :second_thoughts => {
+      for _ in 0..4 {
+        tab.click("Doubt Oda")
+        wait(0.6s)
+      }
+    }
+    :other_tab => tab.store(:local, "expedition", `{"seed":1,"roads":[5,0,0,5,4],"doubts":[0]}`)
+    :setting_out => {
+      tab.click("Doubt Oda")
+      tab.press_in("Travel to Galata", "enter")
+    }
+    :comparing => {
+      for button in ["Compare maps", "Back to the road"] { tab.click(button) }
+    }
+  }
+
+  wait(1s)
+  expect drawn_links(tab).size == 23
+  wait(8s)
+  expect tab.count(css(".town")) == 16 and drawn_links(tab).size == 23
+}
+
 test "a second click on a road doesn't take it twice" {
   tab = open_game()
   tab.click("Travel to Jorvale")

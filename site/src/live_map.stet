@@ -20,6 +20,15 @@ fn is_inked(name: Int) -> Bool {
   @chart.places[name] == name or (game.is_arriving and game.expedition.journeys.last()?.to == name)
 }
 
+// On every frame, whatever has interrupted a bend, a town is shown at each end of each road.
+tested claim every road in @chart.roads {
+  [road.from, road.to].all(end => {
+    List.filled_by(@chart.places.size, name => name).any(name => {
+      is_inked(name) and @chart.is_one_place(name, end) and game.shown.towns[name] == game.shown.towns[end]
+    })
+  })
+}
+
 // A town that's merged away isn't told that it has lost the focus.
 fn is_on_map(goal: Goal) -> Bool {
   if goal is :town(name) { is_inked(name) } else { true }
