@@ -133,6 +133,27 @@ pub fn Drawing.curve_of(self, chart: Chart, road: Int) -> Curve {
   ink.road_curve(road, @towns[chart.roads[road].from], @towns[chart.roads[road].to])
 }
 
+// Whether a name has a town inked for it. A second name keeps its own until it has slid all the way
+// into its twin, however long that takes.
+pub fn Drawing.shows(self, chart: Chart, name: Int) -> Bool {
+  chart.places[name] == name or @towns[name] != @towns[chart.places[name]]
+}
+
+// Whether `at` has a town on it, which is shown and is this name's place.
+spec fn Drawing.shows_place_at(self, chart: Chart, name: Int, at: Point) -> Bool {
+  any shown in 0..chart.places.size {
+    @shows(chart, shown) and chart.is_one_place(shown, name) and (identical(@towns[shown], at) or @towns[shown] == at)
+  }
+}
+
+// Each road ends on its own towns, and they're shown. This holds of any drawing at all, so it doesn't
+// matter what has interrupted a bend.
+pub proof fn ends_roads_on_shown_towns(drawing: Drawing, chart: Chart, road: Int) {
+  require drawing.towns.size == chart.places.size and 0 <= road < chart.roads.size
+  claim drawing.shows_place_at(chart, chart.roads[road].from, drawing.curve_of(chart, road).from)
+  claim drawing.shows_place_at(chart, chart.roads[road].to, drawing.curve_of(chart, road).to)
+}
+
 // Where a road's days are written.
 pub fn Drawing.days_at(self, chart: Chart, road: Int) -> Point {
   @curve_of(chart, road).at(0.5) + @days_shifts[road]

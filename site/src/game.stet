@@ -93,7 +93,6 @@ action redraw(from: Drawing) {
 fn eased(share: F64) -> F64 { share * share * (3.0 - 2.0 * share) }
 
 pub live is_walking = @walk is some(walk) and not walk.has_arrived
-pub live is_arriving = @walk is some(walk) and walk.has_arrived
 
 // She never turns back in the middle of a road, so any new plan starts from here.
 pub live next_stop = if @walk is some(walk) and @is_walking {

@@ -15,16 +15,15 @@ live token: Point = if game.walk is some(walk) {
   game.shown.towns[game.expedition.here]
 }
 
-// A second name stays on the map while it slides into its town.
-fn is_inked(name: Int) -> Bool {
-  @chart.places[name] == name or (game.is_arriving and game.expedition.journeys.last()?.to == name)
-}
+fn is_inked(name: Int) -> Bool { game.shown.shows(@chart, name) }
 
 // On every frame, whatever has interrupted a bend, a town is shown at each end of each road.
 tested claim every road in @chart.roads {
   [road.from, road.to].all(end => {
     List.filled_by(@chart.places.size, name => name).any(name => {
-      is_inked(name) and @chart.is_one_place(name, end) and game.shown.towns[name] == game.shown.towns[end]
+      is_inked(name)
+        and @chart.is_one_place(name, end)
+        and game.shown.towns[name] == game.shown.towns[end]
     })
   })
 }
