@@ -21,7 +21,7 @@ test "the first map shows every name, and the days that each merchant told" {
 
 test "from day 0 the page gives the map's number and its fewest days" {
   set_time_limit(120s)
-  (seed, fewest) = each((1, 103), (3, 95), (13, 133), (57, 67), (9999, 97))
+  (seed, fewest) = each((1, 103), (3, 95), (13, 133), (57, 67), (9999, 97), (6442, 108), (434, 106))
   expect targets(open_saved(seed, [])) == ["Map {seed}", "Fewest possible {fewest}"]
 }
 

@@ -142,12 +142,14 @@ pub fn Drawing.shows(self, chart: Chart, name: Int) -> Bool {
 // Whether `at` has a town on it, which is shown and is this name's place.
 spec fn Drawing.shows_place_at(self, chart: Chart, name: Int, at: Point) -> Bool {
   any shown in 0..chart.places.size {
-    @shows(chart, shown) and chart.is_one_place(shown, name) and (identical(@towns[shown], at) or @towns[shown] == at)
+    @shows(chart, shown)
+      and chart.is_one_place(shown, name)
+      and (identical(@towns[shown], at) or @towns[shown] == at)
   }
 }
 
-// Each road ends on its own towns, and they're shown. This holds of any drawing at all, so it doesn't
-// matter what has interrupted a bend.
+// Each road ends on its own towns, and they're shown. This holds of any drawing at all, so it
+// doesn't matter what has interrupted a bend.
 pub proof fn ends_roads_on_shown_towns(drawing: Drawing, chart: Chart, road: Int) {
   require drawing.towns.size == chart.places.size and 0 <= road < chart.roads.size
   claim drawing.shows_place_at(chart, chart.roads[road].from, drawing.curve_of(chart, road).from)

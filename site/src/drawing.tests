@@ -227,6 +227,42 @@ test "every traveled road is within 45 degrees of its heading, at each step of a
   expect faults_in_game(land, wander(land, 40, 1)) == []
 }
 
+// The places where two roads cross as they're inked, over 1.2 days from any town. Each curve is
+// followed in short steps.
+fn inked_crossings(chart: Chart, towns: [Point], day_length: F64) -> List<Point> {
+  lines = List.filled_by(chart.roads.size, road => {
+    curve = ink.road_curve(road, towns[chart.roads[road].from], towns[chart.roads[road].to])
+    List.filled_by(21, step => curve.at(F64(step) / 20.0))
+  })
+
+  var found = List<Point>()
+  for i, line in lines {
+    for other in lines[..i] { found.extend(meetings(line, other)) }
+  }
+
+  found.filter(at => towns.all(town => distance(town, at) > 1.2 * day_length))
+}
+
+fn meetings(a: [Point], b: [Point]) -> List<Point> {
+  var found = List<Point>()
+  for i in 1..a.size {
+    for j in 1..b.size {
+      if not geometry.do_cross(a[i - 1], a[i], b[j - 1], b[j]) { continue }
+      (step, across) = (a[i] - a[i - 1], b[j] - b[j - 1])
+      found.push(a[i - 1] + step * ((b[j] - a[i - 1]).cross(across) / step.cross(across)))
+    }
+  }
+
+  found
+}
+
+test "no inked roads cross on the first maps where some once did" {
+  land = world.generate(each(6442, 434, 2417, 5916, 6145, 8637))
+  chart = land.set_out().chart
+  drawing = draw(land, landscape.survey(land), chart)
+  expect inked_crossings(chart, drawing.towns, drawing.day_length) == []
+}
+
 fn has_crossing(chart: Chart) -> Bool {
   towns = layout.spots(chart)
   chart.roads.any(a => {
