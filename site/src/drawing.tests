@@ -263,11 +263,25 @@ test "no inked roads cross on the first maps where some once did" {
   expect inked_crossings(chart, drawing.towns, drawing.day_length) == []
 }
 
+// Whether two roads cross, as they're inked or as straight lines.
 fn has_crossing(chart: Chart) -> Bool {
   towns = layout.spots(chart)
-  chart.roads.any(a => {
+  not inked_crossings(chart, towns, 1.0).is_empty() or chart.roads.any(a => {
     chart.roads.any(b => geometry.do_cross(towns[a.from], towns[a.to], towns[b.from], towns[b.to]))
   })
+}
+
+test "no roads cross on any first map" (seed: world.Seed) {
+  set_time_limit(120s)
+  expect not has_crossing(world.generate(seed).set_out().chart)
+}
+
+test "nor do they on the first fifty, if she doubts any one merchant" {
+  set_time_limit(120s)
+  told = world.generate(each(1..=50)).set_out().chart
+  for teller in 0..6 {
+    expect not has_crossing(doubt.pencil_in(told, Set.of([teller])))
+  }
 }
 
 // Whether a map has its twins, is drawn fairly at each step of a game with and without doubts, and
