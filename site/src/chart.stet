@@ -10,7 +10,14 @@ pub type Days = Int where it >= 1
 pub data Leg { days: Days, heading: Heading }
 
 // If a road `is_guessed`, its rumor has her guess at the days, in place of the teller's.
-pub data Road { from: Int, to: Int, teller: Int, rumor: Leg, traveled: Leg? = none, is_guessed: Bool = false }
+pub data Road {
+  from: Int,
+  to: Int,
+  teller: Int,
+  rumor: Leg,
+  traveled: Leg? = none,
+  is_guessed: Bool = false,
+}
 
 // The leg that the map shows, and is drawn to fit.
 pub fn Road.believed(self) -> Leg {
@@ -110,7 +117,8 @@ pub fn Chart.record(edit self, road: Int, leg: Leg) {
 pub fn Chart.guess(edit self, road: Int, days: Days) {
   require 0 <= road < @roads.size
   claim @places == old @places and @roads.size == old @roads.size
-  claim @roads[road] == Road { ..old @roads[road], rumor: Leg { ..old @roads[road].rumor, days }, is_guessed: true }
+  claim @roads[road]
+    == Road { ..old @roads[road], rumor: Leg { ..old @roads[road].rumor, days }, is_guessed: true }
   claim every other in 0..@roads.size { other == road or @roads[other] == old @roads[other] }
 
   @roads[road].rumor.days = days

@@ -6,6 +6,7 @@
 import math { pi }
 import random
 import ./chart { Chart, Road }
+import ./fork
 import ./geometry { Point, distance, point, pull }
 
 // The scribe leaves this many days round each town, and somewhat fewer beside a road, for
@@ -192,7 +193,8 @@ Flaws is Ordered
 
 fn flaws(points: [Point], roads: [Road]) -> Flaws {
   Flaws {
-    crossings: crossings(points, roads),
+    crossings: crossings(points, roads)
+      + fork.all(roads).count(pair => pair.is_crossed(points, roads)),
     stretched_guesses: roads.count(road => is_stretched_guess(points, road)),
     belied_rumors: roads.count(road => is_belied(points, road)),
   }
@@ -226,10 +228,12 @@ fn settled(take points: List<Point>, roads: [Road], places: [Int], faith: F64) -
     road.rumor.days = (F64(road.rumor.days) * faith).round().to_int_clamped(4, 99)
   }
 
+  forks = fork.all(roads)
   for round in 0..60 {
     untangle(edit points, roads)
     if round < 40 { relax(edit points, discounted, 1.0) }
     spread_out(edit points, roads, places)
+    for pair in forks { pair.widen(edit points, roads) }
     rein_in(edit points, roads, faith)
     hold_traveled(edit points, roads)
   }

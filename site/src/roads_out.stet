@@ -24,11 +24,7 @@ pub view Whereabouts() {
       <h2>"Bound for {destination(walk.road)}"</h2>
       <p>
         "Day {day} of "
-        if road.is_guessed {
-          "a guessed "
-        } else if not road.is_traveled() {
-          "a rumored "
-        }
+        if road.is_guessed { "a guessed " } else if not road.is_traveled() { "a rumored " }
         "{road.believed().days}"
       </p>
     } else {
