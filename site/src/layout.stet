@@ -14,7 +14,7 @@ import ./geometry { Point, distance, point, pull }
 const elbow_room = 3.6
 
 // How many more maps the scribe draws, at most, to be rid of a flaw.
-const most_drafts = 16
+const most_drafts = 24
 
 // Returns a spot for every name. The names of a merged town share one, so all their roads meet.
 pub fn spots(chart: Chart) -> List<Point> {
@@ -179,7 +179,7 @@ fn mended(take best: List<Point>, roads: [Road], places: [Int]) -> List<Point> {
   for attempt in 0..most_drafts {
     if flaws(best, roads) == Flaws {} { break }
     start = if attempt == 0 { copy best } else { sketched_afresh(best, roads, places, attempt) }
-    draft = settled(start, roads, places, 1.0 - F64(attempt) / 24.0)
+    draft = settled(start, roads, places, 1.0 - F64(attempt) / F64(most_drafts))
     if is_fit(draft, roads, places) and flaws(draft, roads) < flaws(best, roads) { best = draft }
   }
 

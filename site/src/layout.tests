@@ -218,6 +218,11 @@ test "at day 0, nor do any doubts together" (seed: Seed, choice: u8) {
   expect honors_guesses(world.generate(seed), doubts_of(choice))
 }
 
+test "nor do the doubts that take the most drafts" {
+  (seed, choice) = each((1343, 20), (1343, 21), (4056, 25), (4056, 57))
+  expect honors_guesses(world.generate(seed), doubts_of(choice))
+}
+
 // Tales can contradict each other, so not every map can fit them.
 test "in whole games, few maps belie a rumor, stretch a halved road or cross their roads" {
   set_time_limit(120s)
