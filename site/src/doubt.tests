@@ -4,7 +4,7 @@ import ./helpers { doubts_of, wander }
 import ./lore { Merchant }
 import ./page_helpers {
   doubted, open_game, open_saved, points_in, quick_win, roads_out, shown_days, tallies, targets,
-  town_at, visit, whereabouts,
+  town_at, verdict, visit, whereabouts,
 }
 import ./world { Seed }
 
@@ -307,4 +307,56 @@ test "a tap on a box's word ticks it, and doesn't press the merchant" with test_
   expect doubted(tab) == ["Cosimo"] and tab.count(css(".picked")) == 0
   tab.tap("Show the roads of Cosimo, untried")
   expect doubted(tab) == ["Cosimo"] and tab.texts(css(".picked .days")) == ["6", "5", "5"]
+}
+
+test "a road that halving leaves as it was is still a guess, until she has traveled it"
+    with test_tabs {
+  set_time_limit(120s)
+  tab = open_saved(1, [10])
+  tab.click("Doubt Bram")
+  expect tab.texts(css(".guessed .days")) == ["5", "5", "5", "4"]
+  expect roads_out(tab).has("Ilmen: 4 days, says Bram")
+
+  tab.press_in("Travel to Ilmen", "enter")
+  expect becomes_true(2s, () => whereabouts(tab) == ["Bound for Ilmen", "Day 2 of a guessed 4"])
+  wait(8s)
+  expect tallies(tab)[0] == "12" and tab.texts(css(".guessed .days")) == ["5", "5", "5"]
+  expect tab.texts(css(".journal li"))[0]
+    == "Day 12. Yarrow to Ilmen in 4 days, just as Bram the wool factor said."
+  expect tab.texts(css(".merchants .who"))[1] == "Bram truthful" and doubted(tab) == ["Bram"]
+}
+
+test "a map comes true though she doubts everyone, and her doubts outlast the ending"
+    with test_tabs {
+  set_time_limit(120s)
+  tab = open_saved(1, quick_win[..15])
+  expect whereabouts(tab)[0] == "Ansk" and tallies(tab)[0] == "98"
+  for merchant in Merchant.all { tab.click("Doubt {merchant.title}") }
+  visit(tab, ["Dunmarrow"])
+  expect verdict(tab) == ["Nobody could have done it sooner.", "Gold seal"]
+  expect tab.count(css(".guessed")) == 0 and targets(tab)[2] == "Her best 103"
+
+  tab.click("Back to the road")
+  expect doubted(tab).size == 6
+  for road in [3, 5, 6, 7, 8, 9, 11, 12] {
+    expect tab.count(css(".roads > :nth-child({road + 1}) .guessed")) == 1
+  }
+
+  expect tab.texts(css(".guessed .days")) == ["4", "4", "4", "4", "5", "5", "4", "4"]
+}
+
+test "with reduced motion, a guess shows at once, and the map moves in one step after a pause"
+    with test_tabs {
+  set_time_limit(120s)
+  tab = open_game()
+  tab.set_reduced_motion(true)
+  start = town_at(tab, "Yarrow")
+  tab.click("Doubt Oda")
+  expect shown_days(tab)[10] == "8"
+  wait(0.3s)
+  expect town_at(tab, "Yarrow") == start
+  wait(0.2s)
+  moved = town_at(tab, "Yarrow")
+  wait(3s)
+  expect moved != start and town_at(tab, "Yarrow") == moved
 }

@@ -207,3 +207,15 @@ test "each replay starts from its own end, and hers marks where she stood" {
   expect tab.value("Replay her journeys") == "20" and tab.count(css(".stops")) == 0
   expect tab.texts(css(".plate-last h3")) == ["The last map"]
 }
+
+test "where ways tie, the shortest takes the lowest-numbered road" {
+  set_time_limit(120s)
+  tab = open_saved(1, slow_win)
+  tab.click("The shortest way")
+
+  // They tie at Velm, and twice at Farrow.
+  expect tab.texts(css(".stops li")) == [
+    "Velm", "Yarrow", "Ilmen", "Sarn", "Ulver", "Thole", "Farrow", "Korda", "Farrow", "Durazzo",
+    "Ansk", "Farrow", "Corvo", "Velm", "Kessock", "Brannock", "Dunmarrow",
+  ]
+}

@@ -150,3 +150,17 @@ test "tabbing either way never leaves the focus hidden under the map" {
     expect stops >= 17  // There are six roads, and each merchant has a button and a box.
   }
 }
+
+test "the map is pinned at three fifths of a square screen, and scrolls away on a wide, low one" {
+  set_time_limit(120s)
+  tab = open_saved(1, [5, 2])
+  tab.resize(640, 640)
+  scroll_to(tab, "Doubt Cosimo", 640)
+  pinned = tab.bounding_box(css(".zoomable-frame"))
+  expect pinned.y == 0.0 and pinned.height == 384.0
+
+  tab.resize(800, 390)
+  scroll_to(tab, "Doubt Cosimo", 390)
+  gone = tab.bounding_box(css(".zoomable-frame"))
+  expect gone.y + gone.height <= 0.0
+}

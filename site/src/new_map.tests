@@ -1,6 +1,6 @@
 import test_tabs { BrowserTab, css, open_blank_tab, wait }
 import ./geometry { Point }
-import ./page_helpers { open_saved, quick_win, store_save, tallies, targets }
+import ./page_helpers { open_game, open_saved, quick_win, store_save, tallies, targets }
 
 with test_tabs
 
@@ -143,4 +143,30 @@ test "Enter takes the number that's offered after a pause, or at once if there's
   wait(pause)
   tab.press("enter")
   expect day_and_map(tab) == ("0", "Map {number}") and tab.count(css("dialog")) == 0
+}
+
+test "an open New map starts to warn once her first journey is over" {
+  tab = open_game()
+  tab.click("Travel to Yarrow")
+  wait(1s)
+  tab.click("New map")
+  expect tab.is_visible("A new map") and tab.count(css(".warning")) == 0
+  wait(4s)
+  expect tab.texts(css(".warning")) == ["Her 8 days on this map will be forgotten."]
+}
+
+test "each repeat of Enter starts the pause again, and one after 1.2 seconds sets out" {
+  set_time_limit(120s)
+  tab = open_saved(1, [5, 2])
+  tab.press_in("New map", "enter")
+  number = tab.value("Map number From 1 to 9999")
+  for _ in 0..2 {
+    wait(1.1s)
+    tab.press("enter")
+    expect day_and_map(tab) == ("14", "Map 1")
+  }
+
+  wait(1.3s)
+  tab.press("enter")
+  expect day_and_map(tab) == ("0", "Map {number}")
 }
