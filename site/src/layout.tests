@@ -10,6 +10,14 @@ fn drawn_days(chart: Chart) -> List<F64> {
   chart.roads.map(road => distance(points[road.from], points[road.to]))
 }
 
+fn drawn_crossings(chart: Chart) -> Int { crossings(spots(chart), between_places(chart).0) }
+
+// How many roads cross after the first stage.
+fn arranged_crossings(chart: Chart) -> Int {
+  (spans, places) = between_places(chart)
+  crossings(arrange(chart.places.size, spans, places), spans)
+}
+
 test "rumors bend to a traveled road, and it doesn't bend to them" {
   // The long side of this triangle is said to be longer than the other two together.
   var chart = Chart(3, [
@@ -78,8 +86,7 @@ test "the later steps add no crossing, where their first try would" {
   games: List<(Seed, List<Int>)> = [(1998, []), (1100, [12, 6])]
   (seed, taken) = games[each(0..2)]
   chart = world.generate(seed).replay(taken).chart
-  (roads, places) = between_places(chart)
-  expect crossings(spots(chart), roads) <= crossings(arrange(17, roads, places), roads)
+  expect drawn_crossings(chart) <= arranged_crossings(chart)
 }
 
 test "a chart whose roads can't help crossing isn't legible" {
@@ -103,8 +110,7 @@ test "a road that she walked north isn't drawn running south" {
 test "turning a traveled road the right way round doesn't tangle the others" {
   land = world.generate(each(274, 411, 510, 533, 598))
   for chart in charts_of(land, wander(land, 40, 1)) {
-    (roads, places) = between_places(chart)
-    expect crossings(spots(chart), roads) <= crossings(arrange(17, roads, places), roads)
+    expect drawn_crossings(chart) <= arranged_crossings(chart)
   }
 }
 
@@ -170,7 +176,7 @@ test "a right doubt of Oda brings Calder nearer to Dunmarrow, and crosses no roa
   (told, road) = (land.set_out().chart, road_between(land, "Calder", "Dunmarrow"))
   penciled = doubt.pencil_in(told, Set.of([0]))
   expect drawn_days(penciled)[road] < min(drawn_days(told)[road], 7.0)
-  expect crossings(spots(penciled), penciled.roads) == 0
+  expect drawn_crossings(penciled) == 0
 }
 
 test "no halved road is stretched by the doubts that once stretched one" {
@@ -188,7 +194,7 @@ test "late in a game, the rumor from Selvage to Lusk is drawn near its days and 
   (step, said) = (points[road.to] - points[road.from], geometry.toward(Heading.sse.radians()))
   expect road.believed() == Leg { days: 10, heading: :sse }
   expect 7.0 < step.length() < 13.0 and step.dot(said) > step.cross(said).abs()
-  expect crossings(points, played.chart.roads) == 0
+  expect drawn_crossings(played.chart) == 0
 }
 
 // Whether every halved road of a first map is drawn within two days over its guess, whatever its
@@ -232,11 +238,13 @@ test "in whole games, few maps belie a rumor, stretch a halved road or cross the
     for step, told in charts_of(land, hunt(land, number)) {
       if not stretched_by(told, step % 6).is_empty() { stretching += 1 }
       for chart in [told, doubt.pencil_in(told, Set.of([step % 6]))] {
-        points = spots(chart)
-        shares = chart.roads.map(road => length(points, road) / F64(road.believed().days))
+        (points, (spans, _)) = (spots(chart), between_places(chart))
+        shares = chart.roads.map(
+          road => distance(points[road.from], points[road.to]) / F64(road.believed().days)
+        )
         maps += 1
         if not shares.all(share => 0.5 <= share <= 2.0) { belying += 1 }
-        if crossings(points, chart.roads) > 0 { crossed += 1 }
+        if crossings(points, spans) > 0 { crossed += 1 }
       }
     }
   }
