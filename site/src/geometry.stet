@@ -1,4 +1,6 @@
 // Points in the plane, with y pointing down the page, which is south.
+//
+// Worlds are made with these functions, so their answers are frozen, as layout/frozen.stet explains.
 import vectors
 import ./compass { Heading }
 

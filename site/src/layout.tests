@@ -1,7 +1,10 @@
+import math { pi }
 import ./chart { Leg }
 import ./compass { Heading }
 import ./doubt { Doubts }
+import ./geometry { distance }
 import ./helpers { charts_of, doubts_of, hunt, wander }
+import ./layout/frozen { arrange, between_places, is_legible, straight_crossings }
 import ./lore { Merchant }
 import ./world { Seed, World }
 
@@ -10,12 +13,14 @@ fn drawn_days(chart: Chart) -> List<F64> {
   chart.roads.map(road => distance(points[road.from], points[road.to]))
 }
 
-fn drawn_crossings(chart: Chart) -> Int { crossings(spots(chart), between_places(chart).0) }
+fn drawn_crossings(chart: Chart) -> Int {
+  straight_crossings(spots(chart), between_places(chart).0)
+}
 
 // How many roads cross after the first stage.
 fn arranged_crossings(chart: Chart) -> Int {
   (spans, places) = between_places(chart)
-  crossings(arrange(chart.places.size, spans, places), spans)
+  straight_crossings(arrange(chart.places.size, spans, places), spans)
 }
 
 test "rumors bend to a traveled road, and it doesn't bend to them" {
@@ -244,7 +249,7 @@ test "in whole games, few maps belie a rumor, stretch a halved road or cross the
         )
         maps += 1
         if not shares.all(share => 0.5 <= share <= 2.0) { belying += 1 }
-        if crossings(points, spans) > 0 { crossed += 1 }
+        if straight_crossings(points, spans) > 0 { crossed += 1 }
       }
     }
   }

@@ -4,7 +4,7 @@ import ./chart { Chart, Leg, Road }
 import ./country { Country, Way }
 import ./expedition { Expedition, Truth }
 import ./geometry { Point }
-import ./layout
+import ./layout/frozen
 import ./lore { Look, Merchant }
 
 pub type Seed = Int where 1 <= it <= 9999, "Choose a number from 1 to 9999."
@@ -50,7 +50,7 @@ pub fn generate(seed: Seed) -> World {
     for _ in 0..8 {
       (towns, ways) = double_towns(land, home, edit rng)
       roads = tell_tales(ways, edit rng)
-      if layout.is_legible(Chart(towns.size, roads)) {
+      if frozen.is_legible(Chart(towns.size, roads)) {
         return World { seed, country: land, names: christen(towns, edit rng), roads, home }
       }
     }

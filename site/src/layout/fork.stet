@@ -1,8 +1,8 @@
 // Two roads that leave one town. Their straight lines can't cross, but they're inked with a bow,
 // which can carry one over the other if they leave close together.
-import ./geometry { Point }
-import ./ink
-import ./layout { Span }
+import ../geometry { Point }
+import ../ink
+import ./frozen { Span }
 
 // The scribe likes the inked roads to leave a town about 7 degrees apart, or more.
 const least_opening = 0.12
