@@ -9,24 +9,31 @@ pub type Days = Int where it >= 1
 // How long a road is, and which way it runs from its start.
 pub data Leg { days: Days, heading: Heading }
 
-// If a road `is_guessed`, its rumor has her guess at the days, in place of the teller's.
 pub data Road {
   from: Int,
   to: Int,
   teller: Int,
-  rumor: Leg,
-  traveled: Leg? = none,
-  is_guessed: Bool = false,
+  rumor: Leg,             // This is what the teller said, and nothing writes over it.
+  guess: Days? = none,    // These are the days that she has penciled in, if she doubts the teller.
+  traveled: Leg? = none,  // This is what she found.
 }
 
 // The leg that the map shows, and is drawn to fit.
 pub fn Road.believed(self) -> Leg {
-  claim if @traveled is some(leg) { result == leg } else { result == @rumor }
+  claim if @traveled is some(leg) {
+    result == leg
+  } else if @guess is some(days) {
+    result == Leg { days, heading: @rumor.heading }
+  } else {
+    result == @rumor
+  }
 
-  @traveled else @rumor
+  @traveled else Leg { ..@rumor, days: @guess else @rumor.days }
 }
 
 pub fn Road.is_traveled(self) -> Bool { @traveled is not none }
+
+pub fn Road.is_guessed(self) -> Bool { @guess is not none }
 
 // A place is one town on the parchment, which may have several names. It's known by one of them,
 // and `places` gives that one for each name.
@@ -87,12 +94,16 @@ pub type Standing = untried | truthful | exaggerates
 // What her journeys have shown of a merchant.
 pub fn Chart.standing(self, teller: Int) -> Standing {
   // Nobody is accused unless she has traveled one of his roads, and found it other than he said.
-  claim (result == :exaggerates)
-    == (any road in @roads { road.teller == teller and road.believed() != road.rumor })
+  claim (result == :exaggerates) == (any road in @roads {
+    road.teller == teller and road.traveled is some(leg) and leg != road.rumor
+  })
+
   claim (result == :untried)
     == (every road in @roads { road.teller != teller or road.traveled is none })
 
-  if @roads.any(road => road.teller == teller and road.believed() != road.rumor) {
+  if @roads.any(
+    road => road.teller == teller and road.is_traveled() and road.traveled != road.rumor
+  ) {
     return :exaggerates
   }
 
@@ -113,16 +124,14 @@ pub fn Chart.record(edit self, road: Int, leg: Leg) {
   @roads[road].traveled = leg
 }
 
-// Puts her guess in place of a rumor's days.
-pub fn Chart.guess(edit self, road: Int, days: Days) {
+// Writes her guess beside a road's rumor.
+pub fn Chart.pencil(edit self, road: Int, days: Days) {
   require 0 <= road < @roads.size
   claim @places == old @places and @roads.size == old @roads.size
-  claim @roads[road]
-    == Road { ..old @roads[road], rumor: Leg { ..old @roads[road].rumor, days }, is_guessed: true }
+  claim @roads[road] == Road { ..old @roads[road], guess: days }
   claim every other in 0..@roads.size { other == road or @roads[other] == old @roads[other] }
 
-  @roads[road].rumor.days = days
-  @roads[road].is_guessed = true
+  @roads[road].guess = days
 }
 
 // Makes one place of two, which is then known as the first was.

@@ -13,6 +13,15 @@ test "a traveled distance is believed, whether it's shorter or longer than the r
   expect chart.roads.map(road => road.rumor.days) == [9, 4, 5]
 }
 
+test "a guess outranks a rumor, a traveled distance outranks both, and the rumor is kept" {
+  var chart = row()
+  for road in [0, 1] { chart.pencil(road, 7) }
+  expect chart.standing(0) == :untried
+  chart.record(1, Leg { days: 4, heading: :e })
+  expect chart.roads.map(road => road.believed().days) == [7, 4, 5]
+  expect chart.roads.map(road => road.rumor.days) == [9, 4, 5] and chart.standing(0) == :truthful
+}
+
 test "a merged town has the roads of both its names" {
   var chart = row()
   expect chart.roads_at(0) == [0] and chart.roads_at(3) == [2]

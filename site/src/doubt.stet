@@ -13,22 +13,18 @@ fn guess(told: Days) -> Days {
   max(told.ceil_div(2), least_guess)
 }
 
-// The chart with her guesses in place of the rumors that she doubts.
+// The chart with her guesses beside the rumors that she doubts.
 pub fn pencil_in(told: Chart, doubts: Doubts) -> Chart {
-  // No place or road is added, lost or moved, and nothing changes but the days of rumors, and
-  // whether they're marked as guesses.
+  // No place or road is added, lost or moved, and nothing changes but the guesses.
   claim result.places == told.places and result.roads.size == told.roads.size
   claim every i, was in told.roads {
-    result.roads[i] == Road {
-      ..was,
-      rumor: Leg { ..was.rumor, days: result.roads[i].rumor.days },
-      is_guessed: result.roads[i].is_guessed,
-    }
+    result.roads[i] == Road { ..was, guess: result.roads[i].guess }
   }
 
   claim every i, was in told.roads {
     if doubts.has(was.teller) and was.traveled is none {
-      result.roads[i].believed().days == guess(was.rumor.days) and result.roads[i].is_guessed
+      result.roads[i].is_guessed()
+        and result.roads[i].believed() == Leg { ..was.rumor, days: guess(was.rumor.days) }
     }
   }
 
@@ -44,7 +40,7 @@ pub fn pencil_in(told: Chart, doubts: Doubts) -> Chart {
   for i, road in told.roads {
     // A traveled distance outranks a guess, as it does a rumor.
     if doubts.has(road.teller) and not road.is_traveled() {
-      penciled.guess(i, guess(road.rumor.days))
+      penciled.pencil(i, guess(road.rumor.days))
     }
   }
 

@@ -32,11 +32,13 @@ test "doubts change only the days of their merchants' untraveled roads, and no v
   for i, road in told.roads {
     var expected = copy road
     if doubts.has(road.teller) and road.traveled is none {
-      expected.rumor.days = max(road.rumor.days - road.rumor.days / 2, 4)
-      expected.is_guessed = true
+      expected.guess = max(road.rumor.days - road.rumor.days / 2, 4)
     }
 
     expect penciled.roads[i] == expected
+    if expected.guess is some(days) {
+      expect penciled.roads[i].believed() == Leg { ..road.rumor, days }
+    }
   }
 
   for teller in 0..Merchant.all.size { expect penciled.standing(teller) == told.standing(teller) }

@@ -1,5 +1,6 @@
-// The traveler's journeys, and what they teach the scribe. This is the only code that changes a
-// chart, so the rules of the game are claimed here.
+// The traveler's journeys, and what they teach the scribe. Only this code records a journey or
+// merges towns, so the rules of the game are claimed here. An expedition's chart has no guesses,
+// which doubt.stet pencils in on a copy.
 import ./chart { Chart, Days, Leg, Road }
 
 // What's really so: the town that each name belongs to, and the leg that each road is.
@@ -23,6 +24,7 @@ pub type Expedition {
   claim @truth.towns.size == @chart.places.size and @is_visited.size == @chart.places.size
   claim @truth.legs.size == @chart.roads.size
   claim @chart.has_name(@here) and @is_visited[@here]
+  claim every road in @chart.roads { road.guess is none }
   // Every road that she has ever traveled is shown as it really is, whatever was said of it.
   claim every journey in @journeys {
     0 <= journey.road < @chart.roads.size
@@ -52,7 +54,7 @@ pub spec fn Expedition.real(self) -> Truth { @truth }
 pub fn Expedition.new(take truth: Truth, take roads: List<Road>, home: Int) -> Expedition {
   require 0 <= home < truth.towns.size and truth.legs.size == roads.size
   require roads.all(road => 0 <= road.from < truth.towns.size and 0 <= road.to < truth.towns.size)
-  require roads.all(road => not road.is_traveled())
+  require roads.all(road => not road.is_traveled() and not road.is_guessed())
   claim result.real() == truth and result.chart.roads == roads
   claim result.here == home and result.journeys.is_empty() and result.score == Score {}
   claim every name in 0..truth.towns.size {

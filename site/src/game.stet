@@ -42,8 +42,8 @@ pub var doubts: Doubts = Set.of(@saved.value.doubts)
 
 live roads_taken = @expedition.journeys.map(journey => journey.road)
 
-// The chart that she plays on, with her guesses. The expedition's own has what the merchants said.
-pub live chart = doubt.pencil_in(@expedition.chart, @doubts)
+// The expedition's chart with her guesses added. She plays on this one.
+pub live penciled_chart = doubt.pencil_in(@expedition.chart, @doubts)
 
 // Whether she has set out on a game that isn't finished, which starting another would forget.
 pub live is_under_way = not @expedition.journeys.is_empty() and not @expedition.is_map_true()
@@ -67,7 +67,7 @@ task follow_screen {
 }
 
 pub live real = landscape.survey(@land)
-live latest = drawing.draw(@land, @real, @chart, @hand, @expedition.here)
+live latest = drawing.draw(@land, @real, @penciled_chart, @hand, @expedition.here)
 
 pub var walk: Walk? = none
 
@@ -106,7 +106,7 @@ var goal: Goal? = none
 // The roads that she'll take from her next stop. They're never stored, since any journey can open a
 // quicker way, or show that she's already there.
 pub live plan: List<Int> = if @goal is some(goal) {
-  route.roads_to(@chart, @next_stop, goal)
+  route.roads_to(@penciled_chart, @next_stop, goal)
 } else {
   []
 }
@@ -166,14 +166,15 @@ action finish() {
 }
 
 fn walk_along(road: Int) {
-  tale = copy @expedition.chart.roads[road]
-  is_forward = @expedition.chart.is_one_place(tale.from, @expedition.here)
-  days = F64(@land.country.ways[road].leg.days)
-  pace = if tale.is_traveled() { retracing_ms_a_day } else { walking_ms_a_day }
+  charted = copy @penciled_chart.roads[road]
+  is_forward = @penciled_chart.is_one_place(charted.from, @expedition.here)
+  true_days = F64(@land.country.ways[road].leg.days)
+  pace = if charted.is_traveled() { retracing_ms_a_day } else { walking_ms_a_day }
   @walk = Walk { road, is_forward }
-  await animate(days * pace, share => {
-    // If her guess was too short, her pin waits at the road's end.
-    inked_share = min(share * days / F64(@chart.roads[road].believed().days), 1.0)
+  await animate(true_days * pace, share => {
+    // Another tab can change her guess on the way. If it's too short, her pin waits at the end.
+    believed_days = F64(@penciled_chart.roads[road].believed().days)
+    inked_share = min(share * true_days / believed_days, 1.0)
     @walk = Walk { road, is_forward, share, inked_share }
   })
 }

@@ -1,6 +1,7 @@
 // Points in the plane, with y pointing down the page, which is south.
 //
-// Worlds are made with these functions, so their answers are frozen, as layout/frozen.stet explains.
+// Worlds are made with these functions, so their answers are frozen, as layout/frozen.stet
+// explains.
 import vectors
 import ./compass { Heading }
 

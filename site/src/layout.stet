@@ -32,11 +32,16 @@ pub fn spots(chart: Chart) -> List<Point> {
   chart.places.map(place => points[place])
 }
 
-// What was said of a road has no say in where any town goes, once she has traveled it.
+// What was said or guessed of a road has no say in where any town goes, once she has traveled it.
 pub proof fn ignores_outranked_rumors(a: Chart, b: Chart) {
   require a.places == b.places and a.roads.size == b.roads.size
   require every i, road in a.roads {
-    b.roads[i] == if road.is_traveled() { Road { ..road, rumor: b.roads[i].rumor } } else { road }
+    b.roads[i]
+      == if road.is_traveled() {
+        Road { ..road, rumor: b.roads[i].rumor, guess: b.roads[i].guess }
+      } else {
+        road
+      }
   }
 
   claim if spots(a) returns these {

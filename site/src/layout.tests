@@ -172,7 +172,7 @@ fn stretched_by(told: Chart, teller: Int, others: Doubts = Set()) -> List<Int> {
     road = penciled.roads[i]
     road.teller == teller
       and not road.is_traveled()
-      and after[i] > max(F64(road.rumor.days), before[i]) + 2.0
+      and after[i] > max(F64(road.believed().days), before[i]) + 2.0
   })
 }
 
@@ -208,7 +208,7 @@ fn honors_guesses(land: World, doubts: Doubts) -> Bool {
   penciled = doubt.pencil_in(land.set_out().chart, doubts)
   drawn = drawn_days(penciled)
   for i, road in penciled.roads {
-    if doubts.has(road.teller) and drawn[i] > F64(road.rumor.days) + 2.0 { return false }
+    if doubts.has(road.teller) and drawn[i] > F64(road.believed().days) + 2.0 { return false }
   }
 
   true

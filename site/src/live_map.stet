@@ -5,24 +5,24 @@ import ./geometry { Point }
 import ./parchment { Halo, InkedRoad, InkedTown, Sheet, Token }
 import ./route { Goal }
 
-live chart = game.chart
+live penciled = game.penciled_chart
 
 // Where she is on the parchment.
 live token: Point = if game.walk is some(walk) {
-  curve = game.shown.curve_of(@chart, walk.road)
+  curve = game.shown.curve_of(@penciled, walk.road)
   curve.at(if walk.is_forward { walk.inked_share } else { 1.0 - walk.inked_share })
 } else {
   game.shown.towns[game.expedition.here]
 }
 
-fn is_inked(name: Int) -> Bool { game.shown.shows(@chart, name) }
+fn is_inked(name: Int) -> Bool { game.shown.shows(@penciled, name) }
 
 // On every frame, whatever has interrupted a bend, a town is shown at each end of each road.
-tested claim every road in @chart.roads {
+tested claim every road in @penciled.roads {
   [road.from, road.to].all(end => {
-    List.filled_by(@chart.places.size, name => name).any(name => {
+    List.filled_by(@penciled.places.size, name => name).any(name => {
       is_inked(name)
-        and @chart.is_one_place(name, end)
+        and @penciled.is_one_place(name, end)
         and game.shown.towns[name] == game.shown.towns[end]
     })
   })
@@ -33,7 +33,7 @@ fn is_on_map(goal: Goal) -> Bool {
   if goal is :town(name) { is_inked(name) } else { true }
 }
 
-fn aim(chosen: Goal) -> Goal { route.aim(@chart, game.next_stop, chosen) }
+fn aim(chosen: Goal) -> Goal { route.aim(@penciled, game.next_stop, chosen) }
 
 fn go(chosen: Goal) {
   // A second click on the road that she's on doesn't send her back along it.
@@ -63,7 +63,7 @@ view Target(goal: Goal, edit hovered: Goal?, children: view()) {
 view Town(name: Int) {
   <InkedTown
     land={game.land}
-    chart={@chart}
+    chart={@penciled}
     name={name}
     drawing={game.shown}
     role="button"
@@ -79,7 +79,7 @@ pub view LiveMap(picked: Int?) {
   // The map traces her plan, or else the way to whatever has the pointer or the focus.
   var hovered: Goal? = none
   live traced = if @hovered is some(goal) and is_on_map(goal) and game.plan.is_empty() {
-    route.roads_to(@chart, game.next_stop, aim(goal))
+    route.roads_to(@penciled, game.next_stop, aim(goal))
   } else {
     game.plan
   }
@@ -87,13 +87,13 @@ pub view LiveMap(picked: Int?) {
   <svg class="map" viewBox="0 0 {drawing.width} {drawing.height}" role="group" aria-label="The map">
     <Sheet id="sheet" drawing={game.shown}/>
     <g class="roads">
-      for index, road in @chart.roads key index {
+      for index, road in @penciled.roads key index {
         <Target goal={:road(index)} hovered={edit @hovered}>
           <InkedRoad
-            chart={@chart}
+            chart={@penciled}
             index={index}
             drawing={game.shown}
-            class.guessed={road.is_guessed}
+            class.guessed={road.is_guessed()}
             class.picked={picked == road.teller}
             class.traced={@traced.has(index) or (game.is_walking and game.walk?.road == index)}
           />
@@ -101,7 +101,7 @@ pub view LiveMap(picked: Int?) {
       }
     </g>
     <Halo at={@token}/>
-    for name in 0..@chart.places.size {
+    for name in 0..@penciled.places.size {
       if not is_inked(name) { continue }
       <Target goal={:town(name)} hovered={edit @hovered}><Town name={name}/></Target>
     }

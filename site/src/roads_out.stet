@@ -3,28 +3,28 @@ import ./compass { Heading }
 import ./game
 import ./lore { Merchant }
 
-live chart = game.chart
+live penciled = game.penciled_chart
 
-fn name_of(name: Int) -> Text { game.land.names[@chart.places[name]].text }
+fn name_of(name: Int) -> Text { game.land.names[@penciled.places[name]].text }
 
-fn destination(road: Int) -> Text { name_of(@chart.far_end(road, game.expedition.here)) }
+fn destination(road: Int) -> Text { name_of(@penciled.far_end(road, game.expedition.here)) }
 
 fn outward_heading(road: Int) -> Heading {
-  heading = @chart.roads[road].believed().heading
-  is_forward = @chart.is_one_place(@chart.roads[road].from, game.expedition.here)
+  heading = @penciled.roads[road].believed().heading
+  is_forward = @penciled.is_one_place(@penciled.roads[road].from, game.expedition.here)
   if is_forward { heading } else { heading.opposite() }
 }
 
 pub view Whereabouts() {
   <div class="whereabouts">
     if game.walk is some(walk) and game.is_walking {
-      days = F64(game.land.country.ways[walk.road].leg.days)
-      day = (walk.share * days).ceil().to_int_clamped(1, 99)
-      road = @chart.roads[walk.road]
+      true_days = F64(game.land.country.ways[walk.road].leg.days)
+      day = (walk.share * true_days).ceil().to_int_clamped(1, 99)
+      road = @penciled.roads[walk.road]
       <h2>"Bound for {destination(walk.road)}"</h2>
       <p>
         "Day {day} of "
-        if road.is_guessed { "a guessed " } else if not road.is_traveled() { "a rumored " }
+        if road.is_guessed() { "a guessed " } else if not road.is_traveled() { "a rumored " }
         "{road.believed().days}"
       </p>
     } else {
@@ -39,16 +39,15 @@ pub view Whereabouts() {
 
 pub view RoadsOut() {
   <ul class="roads-out" aria-label="Roads from here" tabindex="-1">
-    for road in @chart.roads_at(game.expedition.here) {
+    for road in @penciled.roads_at(game.expedition.here) {
       <li><RoadButton road={road}/></li>
     }
   </ul>
 }
 
 view RoadButton(road: Int) {
-  live tale = @chart.roads[road]
-  live teller = Merchant.all[@tale.teller].title
-  live told_days = game.expedition.chart.roads[road].rumor.days
+  live charted = @penciled.roads[road]
+  live teller = Merchant.all[@charted.teller].title
   live heading = outward_heading(road)
 
   <button
@@ -64,13 +63,13 @@ view RoadButton(road: Int) {
     </svg>
     <strong>{destination(road)}</strong>
     <span class="days">
-      "{@tale.believed().days} days, "
-      if @tale.is_traveled() {
+      "{@charted.believed().days} days, "
+      if @charted.is_traveled() {
         "traveled"
-      } else if @tale.rumor.days == @told_days {
+      } else if @charted.believed().days == @charted.rumor.days {
         "says {@teller}"
       } else {
-        "not {@teller}’s {@told_days}"
+        "not {@teller}’s {@charted.rumor.days}"
       }
     </span>
   </button>

@@ -30,7 +30,7 @@ pub fn between_places(chart: Chart) -> (List<Span>, List<Int>) {
     wanted: road.believed(),
     source: if road.is_traveled() {
       :traveled
-    } else if road.is_guessed {
+    } else if road.is_guessed() {
       :guessed
     } else {
       :rumored
