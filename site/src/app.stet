@@ -1,4 +1,5 @@
 import ./atlas_page { AtlasPage }
+import ./comparison
 import ./ending { Ending }
 import ./game
 import ./journal_page { JournalPage }
@@ -16,7 +17,7 @@ view Page() {
   var asked_for_map: Press? = none
   var is_reading_atlas = false
 
-  <div class="desk" class.playing={not game.is_comparing}>
+  <div class="desk" class.playing={not comparison.is_open}>
     <header>
       <hgroup>
         <h1>"The Hearsay Map"</h1>
@@ -24,8 +25,8 @@ view Page() {
       </hgroup>
       <div class="progress"><Tallies/><Targets/></div>
       <nav>
-        <button on.click={if game.is_comparing { game.return_to_road() } else { game.compare() }}>
-          if game.is_comparing { "Back to the road" } else { "Compare maps" }
+        <button on.click={if comparison.is_open { comparison.close() } else { comparison.open() }}>
+          if comparison.is_open { "Back to the road" } else { "Compare maps" }
         </button>
         <button on.click={@is_reading_atlas = true}>"Atlas"</button>
         <button
@@ -36,7 +37,7 @@ view Page() {
         </button>
       </nav>
     </header>
-    if game.is_comparing { <Ending key={game.land.seed}/> } else { <Table key={game.land.seed}/> }
+    if comparison.is_open { <Ending key={game.land.seed}/> } else { <Table key={game.land.seed}/> }
     if @asked_for_map is some(asked_by) {
       <NewMap asked_by={asked_by} on.close={@asked_for_map = none}/>
     }

@@ -5,6 +5,7 @@ import ./game
 import ./new_map { StartOver }
 import ./press { Press }
 import ./seal
+import ./session
 import ./shelf
 import ./sketch
 import ./wax_seal { WaxSeal }
@@ -15,7 +16,7 @@ pub view AtlasPage(on.close) {
   live entries = shelf.atlas.by_number()
 
   fn start(seed: Seed) {
-    game.start(seed)
+    session.start(seed)
     on.close()
   }
 

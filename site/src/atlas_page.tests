@@ -83,15 +83,6 @@ test "two tabs fill one atlas, and playing again asks before it forgets a game" 
   expect first.count(css("dialog")) == 0 and targets(first)[0] == "Map 5"
 }
 
-test "a new map warns only of an unfinished game" {
-  set_time_limit(120s)
-  (roads, warnings) = each((slow_win[..0], 0), (slow_win[..1], 1), (slow_win[..], 0))
-  tab = open_saved(1, roads)
-  tab.click("New map")
-  expect tab.count(css("dialog .warning")) == warnings
-    and tab.is_visible(six_days) == (warnings == 1)
-}
-
 test "a damaged atlas keeps its readable entries, and leaves her game alone" {
   set_time_limit(180s)
   tab = open_saved(5, silver_on_5)

@@ -7,6 +7,7 @@ import ./layout
 import ./ledger { Ledger }
 import ./lost_days { Legend, LostDays }
 import ./parchment { Halo, InkedRoad, InkedTown, Sheet, Token }
+import ./screen
 import ./seal
 import ./shortest { Loss }
 import ./wax_seal { WaxSeal }
@@ -157,7 +158,7 @@ view Plate(
   here: Int? = none,
   picked: Loss? = none,
 ) {
-  live drawn = drawing.draw(game.land, game.real, stage.chart, game.hand, here)
+  live drawn = drawing.draw(game.land, game.real, stage.chart, screen.hand, here)
   live astray = game.land.days_astray(layout.spots(stage.chart))
   live places = Set.of(stage.chart.places)
 

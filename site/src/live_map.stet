@@ -3,19 +3,21 @@ import ./drawing
 import ./game
 import ./geometry { Point }
 import ./parchment { Halo, InkedRoad, InkedTown, Sheet, Token }
+import ./redrawing
 import ./route { Goal }
+import ./walking
 
 live penciled = game.penciled_chart
 
 // Where she is on the parchment.
-live token: Point = if game.walk is some(walk) {
-  curve = game.shown.curve_of(@penciled, walk.road)
+live token: Point = if walking.walk is some(walk) {
+  curve = redrawing.shown.curve_of(@penciled, walk.road)
   curve.at(if walk.is_forward { walk.inked_share } else { 1.0 - walk.inked_share })
 } else {
-  game.shown.towns[game.expedition.here]
+  redrawing.shown.towns[game.expedition.here]
 }
 
-fn is_inked(name: Int) -> Bool { game.shown.shows(@penciled, name) }
+fn is_inked(name: Int) -> Bool { redrawing.shown.shows(@penciled, name) }
 
 // On every frame, whatever has interrupted a bend, a town is shown at each end of each road.
 tested claim every road in @penciled.roads {
@@ -23,7 +25,7 @@ tested claim every road in @penciled.roads {
     List.filled_by(@penciled.places.size, name => name).any(name => {
       is_inked(name)
         and @penciled.is_one_place(name, end)
-        and game.shown.towns[name] == game.shown.towns[end]
+        and redrawing.shown.towns[name] == redrawing.shown.towns[end]
     })
   })
 }
@@ -33,12 +35,12 @@ fn is_on_map(goal: Goal) -> Bool {
   if goal is :town(name) { is_inked(name) } else { true }
 }
 
-fn aim(chosen: Goal) -> Goal { route.aim(@penciled, game.next_stop, chosen) }
+fn aim(chosen: Goal) -> Goal { route.aim(@penciled, walking.next_stop, chosen) }
 
 fn go(chosen: Goal) {
   // A second click on the road that she's on doesn't send her back along it.
-  is_under_way = game.is_walking and game.walk is some(walk) and chosen == :road(walk.road)
-  if is_under_way { game.halt() } else { game.head_for(aim(chosen)) }
+  is_under_way = walking.is_on_road and walking.walk is some(walk) and chosen == :road(walk.road)
+  if is_under_way { walking.halt() } else { walking.head_for(aim(chosen)) }
 }
 
 // A road or a town, which she can be sent to. A click ends the preview of the way there. Without
@@ -65,7 +67,7 @@ view Town(name: Int) {
     land={game.land}
     chart={@penciled}
     name={name}
-    drawing={game.shown}
+    drawing={redrawing.shown}
     role="button"
     tabindex="0"
     aria-label="Travel to {game.land.names[name].text}"
@@ -78,24 +80,26 @@ view Town(name: Int) {
 pub view LiveMap(picked: Int?) {
   // The map traces her plan, or else the way to whatever has the pointer or the focus.
   var hovered: Goal? = none
-  live traced = if @hovered is some(goal) and is_on_map(goal) and game.plan.is_empty() {
-    route.roads_to(@penciled, game.next_stop, aim(goal))
+  live traced = if @hovered is some(goal) and is_on_map(goal) and walking.plan.is_empty() {
+    route.roads_to(@penciled, walking.next_stop, aim(goal))
   } else {
-    game.plan
+    walking.plan
   }
 
   <svg class="map" viewBox="0 0 {drawing.width} {drawing.height}" role="group" aria-label="The map">
-    <Sheet id="sheet" drawing={game.shown}/>
+    <Sheet id="sheet" drawing={redrawing.shown}/>
     <g class="roads">
       for index, road in @penciled.roads key index {
         <Target goal={:road(index)} hovered={edit @hovered}>
           <InkedRoad
             chart={@penciled}
             index={index}
-            drawing={game.shown}
+            drawing={redrawing.shown}
             class.guessed={road.is_guessed()}
             class.picked={picked == road.teller}
-            class.traced={@traced.has(index) or (game.is_walking and game.walk?.road == index)}
+            class.traced={
+              @traced.has(index) or (walking.is_on_road and walking.walk?.road == index)
+            }
           />
         </Target>
       }
@@ -105,6 +109,6 @@ pub view LiveMap(picked: Int?) {
       if not is_inked(name) { continue }
       <Target goal={:town(name)} hovered={edit @hovered}><Town name={name}/></Target>
     }
-    <Token at={@token} is_resting={game.walk is none}/>
+    <Token at={@token} is_resting={walking.walk is none}/>
   </svg>
 }

@@ -3,6 +3,8 @@
 import ./chart { Standing }
 import ./game
 import ./lore { Merchant }
+import ./session
+import ./walking
 
 // The merchant whose button is down.
 pub var pressed: Int? = none
@@ -39,8 +41,8 @@ pub view Merchants(edit hovered: Int?) {
             type="checkbox"
             aria-label="Doubt {merchant.title}"
             checked={game.doubts.has(teller)}
-            disabled={game.is_traveling}
-            on.change={game.set_doubt(teller, checked)}
+            disabled={walking.is_traveling}
+            on.change={session.set_doubt(teller, checked)}
           />
           "Doubt"
         </label>

@@ -2,13 +2,14 @@
 import widgets/dialog
 import ./game
 import ./press { Press }
+import ./session
 import ./world { Seed }
 
 pub view NewMap(asked_by: Press, on.close) {
   var number: Seed? = Seed.of(1 + Random.below(9999))
 
   fn start() {
-    game.start(@number else return)
+    session.start(@number else return)
     on.close()
   }
 

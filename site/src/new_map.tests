@@ -1,8 +1,63 @@
 import test_tabs { BrowserTab, css, open_blank_tab, wait }
 import ./geometry { Point }
-import ./page_helpers { open_game, open_saved, quick_win, store_save, tallies, targets }
+import ./page_helpers {
+  names_of, open_game, open_saved, quick_win, slow_win, start_map, store_save, tallies, targets,
+  visit, whereabouts,
+}
 
 with test_tabs
+
+test "a new map starts afresh, even on the road or while the old one bends" {
+  tab = open_game()
+  tab.click("Travel to Ilmen")
+  wait(each(1s, 3.2s))
+  start_map(tab, "2")
+  wait(20s)
+  expect tab.texts(css(".town .name")) == names_of(2) and tallies(tab)[0] == "0"
+  tab.reload()
+  expect tab.texts(css(".town .name")) == names_of(2)
+}
+
+test "the same number starts the same map again" {
+  tab = open_game()
+  visit(tab, ["Yarrow"])
+  start_map(tab, "1")
+  expect whereabouts(tab)[0] == "Velm" and tallies(tab) == ["0", "0 of 7", "0 of 3"]
+}
+
+test "a bad number can't be used, and canceling loses nothing" {
+  tab = open_game()
+  visit(tab, ["Yarrow"])
+  tab.click("New map")
+  expect tab.is_visible("Her 8 days on this map will be forgotten.")
+    and not tab.is_disabled("Set out")
+  for number in ["", "0", "10000", "six"] {
+    tab.type("Map number From 1 to 9999", number)
+    expect tab.is_disabled("Set out")
+  }
+
+  tab.click("Cancel")
+  expect tallies(tab)[0] == "8"
+}
+
+test "a new map warns only of an unfinished game" {
+  set_time_limit(120s)
+  (roads, warnings) = each((slow_win[..0], 0), (slow_win[..1], 1), (slow_win[..], 0))
+  tab = open_saved(1, roads)
+  tab.click("New map")
+  expect tab.count(css("dialog .warning")) == warnings
+    and tab.is_visible("Her 6 days on this map will be forgotten.") == (warnings == 1)
+}
+
+test "an open New map starts to warn once her first journey is over" {
+  tab = open_game()
+  tab.click("Travel to Yarrow")
+  wait(1s)
+  tab.click("New map")
+  expect tab.is_visible("A new map") and tab.count(css(".warning")) == 0
+  wait(4s)
+  expect tab.texts(css(".warning")) == ["Her 8 days on this map will be forgotten."]
+}
 
 // She's in Thole on day 14 of map 1, which is also the only map in her atlas.
 fn open_under_way(width: Int, height: Int) -> BrowserTab {
@@ -143,16 +198,6 @@ test "Enter takes the number that's offered after a pause, or at once if there's
   wait(pause)
   tab.press("enter")
   expect day_and_map(tab) == ("0", "Map {number}") and tab.count(css("dialog")) == 0
-}
-
-test "an open New map starts to warn once her first journey is over" {
-  tab = open_game()
-  tab.click("Travel to Yarrow")
-  wait(1s)
-  tab.click("New map")
-  expect tab.is_visible("A new map") and tab.count(css(".warning")) == 0
-  wait(4s)
-  expect tab.texts(css(".warning")) == ["Her 8 days on this map will be forgotten."]
 }
 
 test "each repeat of Enter starts the pause again, and one after 1.2 seconds sets out" {

@@ -5,6 +5,7 @@
 //     Cosimo: Farrow-Ansk 11 (7), Durazzo-Ansk 10 (6), Dunmarrow-Brannock 10 (5)
 import test_tabs { BrowserTab, becomes_true, css, open_blank_tab, open_tab, wait }
 import ./geometry { Point }
+import ./world { Seed }
 
 // A low frame rate keeps the tests quick.
 pub fn open_game() -> BrowserTab {
@@ -27,6 +28,15 @@ pub fn store_save(tab: BrowserTab, seed: Int, roads: [Int]) {
   taken = roads.map(road => "{road}").join(",")
   tab.store(:local, "expedition", "\{\"seed\":{seed},\"roads\":[{taken}]}")
 }
+
+pub fn start_map(tab: BrowserTab, number: Str) {
+  tab.click("New map")
+  tab.type("Map number From 1 to 9999", number)
+  tab.click("Set out")
+}
+
+// The names that a map starts with.
+pub fn names_of(seed: Seed) -> List<Text> { world.generate(seed).names.map(name => name.text) }
 
 // Sets out for a neighbor, and waits only until she's there.
 pub fn reach(tab: BrowserTab, town: Str) {

@@ -5,6 +5,7 @@ import ./geometry { Point }
 import ./ink { Curve }
 import ./terrain
 import ./town_art { TownArt }
+import ./walking
 
 // She can see a little over two days in each direction.
 const sight = 60.0
@@ -14,7 +15,7 @@ fn real_curve(road: Int) -> Curve {
   ink.road_curve(road, game.land.site(tale.from), game.land.site(tale.to))
 }
 
-live position: Point = if game.walk is some(walk) {
+live position: Point = if walking.walk is some(walk) {
   real_curve(walk.road).at(if walk.is_forward { walk.share } else { 1.0 - walk.share })
 } else {
   game.land.site(game.expedition.here)
@@ -22,7 +23,7 @@ live position: Point = if game.walk is some(walk) {
 
 live is_afloat = not game.land.country.terrain.is_land(@position)
 
-live faces_west = if game.walk is some(walk) {
+live faces_west = if walking.walk is some(walk) {
   curve = real_curve(walk.road)
   (curve.to.x < curve.from.x) == walk.is_forward
 } else {
@@ -37,7 +38,7 @@ pub view Porthole() {
       aria-label="The real country round her"
     >
       <g class="ground" transform={ink.translate(-@position)}><Ground/></g>
-      <g class="traveler" class.walking={game.is_walking} class.west={@faces_west}>
+      <g class="traveler" class.walking={walking.is_on_road} class.west={@faces_west}>
         if @is_afloat { <Boat/> } else { <Walker/> }
       </g>
     </svg>

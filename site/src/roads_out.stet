@@ -2,6 +2,7 @@
 import ./compass { Heading }
 import ./game
 import ./lore { Merchant }
+import ./walking
 
 live penciled = game.penciled_chart
 
@@ -17,7 +18,7 @@ fn outward_heading(road: Int) -> Heading {
 
 pub view Whereabouts() {
   <div class="whereabouts">
-    if game.walk is some(walk) and game.is_walking {
+    if walking.walk is some(walk) and walking.is_on_road {
       true_days = F64(game.land.country.ways[walk.road].leg.days)
       day = (walk.share * true_days).ceil().to_int_clamped(1, 99)
       road = @penciled.roads[walk.road]
@@ -31,8 +32,10 @@ pub view Whereabouts() {
       <h2>{name_of(game.expedition.here)}</h2>
       <p>"The town of the {game.land.names[game.expedition.here].look.words()}"</p>
     }
-    if not game.plan.is_empty() {
-      <button class="small stop" on.click={game.halt()}>"Stop at {name_of(game.next_stop)}"</button>
+    if not walking.plan.is_empty() {
+      <button class="small stop" on.click={walking.halt()}>
+        "Stop at {name_of(walking.next_stop)}"
+      </button>
     }
   </div>
 }
@@ -52,8 +55,8 @@ view RoadButton(road: Int) {
 
   <button
     class="plain"
-    aria-disabled={game.is_walking}
-    on.click={if not game.is_walking { game.head_for(:road(road)) }}
+    aria-disabled={walking.is_on_road}
+    on.click={if not walking.is_on_road { walking.head_for(:road(road)) }}
   >
     <svg viewBox="-10 -10 20 20" role="img" aria-label="{@heading.words}:">
       <path

@@ -5,6 +5,8 @@
 import json
 import storage
 import ./atlas { Atlas, Entry }
+import ./game
+import ./sketch
 
 const prefix = "atlas/"
 
@@ -26,12 +28,27 @@ fn catch_up() {
   for entry in stored_entries(prefix) { @atlas.enter(entry) }
 }
 
-pub fn enter(entry: Entry) {
+// A finished save may be older than the atlas.
+task enter_saved_game { update() }
+
+// Enters her game if it's finished, and offers the browser each entry that it hasn't taken yet.
+pub fn update() {
+  if game.expedition.is_map_true() {
+    enter(Entry {
+      seed: game.land.seed,
+      best: game.expedition.score.days,
+      fewest: game.fewest_days,
+      coast: sketch.of(game.real.coasts),
+    })
+  }
+
+  @unstored.retain(entry => not store(entry))
+}
+
+fn enter(entry: Entry) {
   @atlas.enter(entry)
   if not @unstored.has(entry) { @unstored.push(entry) }
 }
-
-pub fn store_entries() { @unstored.retain(entry => not store(entry)) }
 
 // Returns false if the browser refuses. What's beaten goes only once this entry is safe.
 fn store(entry: Entry) -> Bool {

@@ -1,18 +1,13 @@
-import test_tabs { BrowserTab, css, open_blank_tab, wait }
-import ./helpers { hunt, slow_days }
+import json
+import test_tabs { css, open_blank_tab, wait }
+import ./helpers { hunt }
 import ./page_helpers {
-  doubted, open_game, open_saved, roads_out, shown_days, tallies, town_at, visit, whereabouts,
+  doubted, names_of, open_game, open_saved, roads_out, shown_days, start_map, tallies, town_at,
+  visit, whereabouts,
 }
+import ./world { Seed }
 
 with test_tabs
-
-fn start_map(tab: BrowserTab, number: Str) {
-  tab.click("New map")
-  tab.type("Map number From 1 to 9999", number)
-  tab.click("Set out")
-}
-
-fn names_of(seed: Seed) -> List<Text> { world.generate(seed).names.map(name => name.text) }
 
 fn winning_roads(seed: Seed) -> List<Int> {
   hunt(world.generate(seed), 0).journeys.map(journey => journey.road)
@@ -27,39 +22,6 @@ test "a reload keeps her journeys, apart from one that she hadn't finished" {
   tab.reload()
   expect whereabouts(tab)[0] == "Yarrow" and tallies(tab) == ["8", "1 of 7", "0 of 3"]
   expect town_at(tab, "Yarrow") == yarrow
-}
-
-test "a new map starts afresh, even on the road or while the old one bends" {
-  tab = open_game()
-  tab.click("Travel to Ilmen")
-  wait(each(1s, 3.2s))
-  start_map(tab, "2")
-  wait(20s)
-  expect tab.texts(css(".town .name")) == names_of(2) and tallies(tab)[0] == "0"
-  tab.reload()
-  expect tab.texts(css(".town .name")) == names_of(2)
-}
-
-test "the same number starts the same map again" {
-  tab = open_game()
-  visit(tab, ["Yarrow"])
-  start_map(tab, "1")
-  expect whereabouts(tab)[0] == "Velm" and tallies(tab) == ["0", "0 of 7", "0 of 3"]
-}
-
-test "a bad number can't be used, and canceling loses nothing" {
-  tab = open_game()
-  visit(tab, ["Yarrow"])
-  tab.click("New map")
-  expect tab.is_visible("Her 8 days on this map will be forgotten.")
-    and not tab.is_disabled("Set out")
-  for number in ["", "0", "10000", "six"] {
-    tab.type("Map number From 1 to 9999", number)
-    expect tab.is_disabled("Set out")
-  }
-
-  tab.click("Cancel")
-  expect tallies(tab)[0] == "8"
 }
 
 test "two tabs that set out at once agree on the journey that ended first" {
@@ -118,55 +80,6 @@ test "she can travel though nothing can be saved" {
   tab.set_storage_full(true)
   visit(tab, ["Jorvale", "Galata"])
   expect tallies(tab)[0] == "15"
-}
-
-test "with reduced motion, a journey is over in a moment" {
-  set_time_limit(120s)
-  tab = open_game()
-  tab.set_reduced_motion(true)
-  tab.click("Travel to Yarrow")
-  wait(1s)
-  expect tallies(tab) == ["8", "1 of 7", "0 of 3"] and tab.count(css(".monster")) == 6
-}
-
-// She sets out on a journey that will catch a tall tale or merge two twins. On the way, she's sent
-// to the town that this news will bring nearest.
-test "after any news, she goes on by the quickest way that the redrawn map has" {
-  set_time_limit(120s)
-  seed: Seed = each(2, 53, 1288, 9999)
-  is_merger = each(false, true)
-  realm = world.generate(seed)
-  roads = hunt(realm, seed).journeys.map(journey => journey.road)
-  taken = List.filled_by(roads.size, i => i).first_where(i => {
-    after = realm.replay(roads[..i + 1])
-    (if is_merger { after.doubled_towns() } else { after.tall_tales() }).found == 1
-  }) else panic("a whole game has both kinds of news")
-
-  before = realm.replay(roads[..taken])
-  var traveler = realm.replay(roads[..taken + 1])
-  stop = traveler.here
-  (expected, learned) = (slow_days(before.chart, stop), slow_days(traveler.chart, stop))
-
-  // A neighbor is reached by its own road, whether or not that's quickest.
-  far_towns = Set.of(before.chart.places).keys().filter(town => {
-    not before.chart.roads_at(stop).any(road => before.chart.meets(road, town))
-  })
-
-  town = far_towns.max_by(far => expected[far] - learned[far]) else panic("some town is far")
-  tab = open_saved(seed, roads[..taken])
-  tab.press_in("Travel to {realm.names[before.chart.places[stop]].text}", "enter")
-  tab.press_in("Travel to {realm.names[town].text}", "enter")
-  wait(60s)
-
-  stored = json.decode<Saved>(tab.stored(:local, "expedition") else "")
-  expect stored.roads[..taken + 1] == roads[..taken + 1]
-  for road in stored.roads[taken + 1..] {
-    left = slow_days(traveler.chart, town)
-    (from, days) = (traveler.here, traveler.chart.roads[road].believed().days)
-    expect traveler.travel(road) and left[from] == days + left[traveler.here]
-  }
-
-  expect traveler.chart.is_one_place(traveler.here, town) or traveler.is_map_true()
 }
 
 test "a doubt lasts through a journey, a reload and another tab, and not into a new game" {
