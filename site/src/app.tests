@@ -11,9 +11,9 @@ with test_tabs
 
 test "the first map shows every name, and the days that each merchant told" {
   tab = open_game()
-  first = world.generate(1)
-  expect tab.texts(css(".town .name")) == first.names.map(name => name.text)
-  expect tab.texts(css(".road .days")) == first.roads.map(road => "{road.rumor.days}")
+  land = world.generate(1)
+  expect tab.texts(css(".town .name")) == land.names.map(name => name.text)
+  expect tab.texts(css(".road .days")) == land.roads.map(road => "{road.rumor.days}")
   expect tallies(tab) == ["0", "0 of 7", "0 of 3"]
   expect whereabouts(tab) == ["Velm", "The town of the blue dome"]
   expect tab.texts(css(".roads-out strong")) == ["Kessock", "Farrow", "Jorvale", "Yarrow", "Corvo"]
@@ -84,8 +84,8 @@ fn drawn_links(tab: BrowserTab) -> List<Text> {
 
 test "the roads join the same towns before, during and after a redrawing" {
   tab = open_game()
-  first = world.generate(1)
-  links = first.roads.map(road => "{first.names[road.from].text}-{first.names[road.to].text}")
+  land = world.generate(1)
+  links = land.roads.map(road => "{land.names[road.from].text}-{land.names[road.to].text}")
   expect drawn_links(tab) == links
 
   start = town_at(tab, "Yarrow")

@@ -2,7 +2,7 @@
 import random { Rng }
 import ./chart { Leg }
 import ./geometry { Point, distance, point }
-import ./terrain { Terrain }
+import ./terrain { Terrain, height, width }
 
 pub const town_count = 14
 
@@ -23,20 +23,20 @@ pub fn generate(edit rng: Rng) -> Country {
 }
 
 fn propose(edit rng: Rng) -> Country? {
-  land = Terrain { seed: rng.next() }
-  sites = try found_towns(land, edit rng)
+  terrain = Terrain { seed: rng.next() }
+  sites = try found_towns(terrain, edit rng)
   ways =
     neighbors(sites).map(((from, to)) => Way { from, to, leg: measure(sites[from], sites[to]) })
   towns = settle(sites, ways)
-  Country { terrain: Terrain { ..land, towns }, towns, ways }
+  Country { terrain: Terrain { ..terrain, towns }, towns, ways }
 }
 
 // Returns none if the land has no room for all the towns.
-fn found_towns(land: Terrain, edit rng: Rng) -> List<Point>? {
+fn found_towns(terrain: Terrain, edit rng: Rng) -> List<Point>? {
   var towns = List<Point>()
   for _ in 0..1500 {
-    site = point(rng.float() * terrain.width, rng.float() * terrain.height)
-    if towns.all(town => distance(town, site) >= town_spacing) and land.is_inland(site, 32.0) {
+    site = point(rng.float() * width, rng.float() * height)
+    if towns.all(town => distance(town, site) >= town_spacing) and terrain.is_inland(site, 32.0) {
       towns.push(site)
       if towns.size == town_count { return towns }
     }

@@ -95,7 +95,7 @@ pub view Ending() {
           <input
             type="range"
             key={@replay}
-            aria-valuetext="Day {@later.days_gone()}, at {game.land.names[@later.chart.places[@later.here]].text}"
+            aria-valuetext="Day {@later.days_gone()}, at {game.land.name_on(@later.chart, @later.here)}"
             min="0"
             max={@journeys.size}
             value={@journey_count}

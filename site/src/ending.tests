@@ -204,6 +204,7 @@ test "each replay starts from its own end, and hers marks where she stood" {
   expect marked_town(tab) == ["Velm"]
 
   tab.click("Her journeys")
+  expect tab.attribute("Replay her journeys", "aria-valuetext") == "Day 128, at Korda"
   expect tab.value("Replay her journeys") == "20" and tab.count(css(".stops")) == 0
   expect tab.texts(css(".plate-last h3")) == ["The last map"]
 }

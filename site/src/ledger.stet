@@ -7,13 +7,13 @@ import ./lore { Merchant }
 pub data Line { road: Text, teller: Text, rumored: Int, traveled: Int, stretch: Int }
 pub Line is fields.Fields
 
-// A town may have merged into another since her journey.
-fn name_now(name: Int) -> Text { game.land.names[game.expedition.chart.places[name]].text }
-
 live lines = game.expedition.journeys.filter(journey => journey.is_first_time).map(journey => {
   tale = game.land.roads[journey.road]
+
+  // A town may have merged into another since her journey.
+  ends = [journey.from, journey.to].map(name => game.land.name_on(game.expedition.chart, name))
   Line {
-    road: "{name_now(journey.from)} to {name_now(journey.to)}",
+    road: ends.join(" to "),
     teller: Merchant.all[tale.teller].title,
     rumored: tale.rumor.days,
     traveled: journey.days,

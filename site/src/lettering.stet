@@ -21,7 +21,7 @@ pub data Shifts { names: List<Point>, days: List<Point> }
 type Patch { low: Point, high: Point }
 
 // The room that a town's picture and her resting pin take, about the town's spot. These go by
-// town_art.stet and live_map.stet.
+// town_art.stet, and by `Token` in parchment.stet and its style in parchment.css.
 const roofs = Patch { low: point(-16.0, -26.5), high: point(16.0, 4.5) }
 const pin = Patch { low: point(-10.0, -53.0), high: point(10.0, -25.0) }
 
@@ -122,13 +122,13 @@ fn name_spots(usual: Patch, town: Point, others: [Point]) -> List<Spot> {
 
   moves.map(shift => {
     patch = usual.moved(town + shift)
-    Spot { shift, patch, cost: shift.length() + others.sum(other => doubt(patch, town, other)) }
+    Spot { shift, patch, cost: shift.length() + others.sum(other => ambiguity(patch, town, other)) }
   })
 }
 
 // How much a name looks as if it were another town's. Its own should be much the nearer. To be
 // nearer the other, or almost to touch it, is worse than being partly covered.
-fn doubt(name: Patch, town: Point, other: Point) -> F64 {
+fn ambiguity(name: Patch, town: Point, other: Point) -> F64 {
   to_own = distance(name.middle(), roofs.moved(town).middle())
   to_other = distance(name.middle(), roofs.moved(other).middle())
   10.0 * max(1.5 * to_own - to_other, 0.0)

@@ -39,8 +39,9 @@ fn aim(chosen: Goal) -> Goal { route.aim(@penciled, walking.next_stop, chosen) }
 
 fn go(chosen: Goal) {
   // A second click on the road that she's on doesn't send her back along it.
-  is_under_way = walking.is_on_road and walking.walk is some(walk) and chosen == :road(walk.road)
-  if is_under_way { walking.halt() } else { walking.head_for(aim(chosen)) }
+  is_already_on_it =
+    walking.is_on_road and walking.walk is some(walk) and chosen == :road(walk.road)
+  if is_already_on_it { walking.halt() } else { walking.head_for(aim(chosen)) }
 }
 
 // A road or a town, which she can be sent to. A click ends the preview of the way there. Without

@@ -3,7 +3,7 @@ import ./contour
 import ./game
 import ./geometry { Point }
 import ./ink { Curve }
-import ./terrain
+import ./terrain { height, width }
 import ./town_art { TownArt }
 import ./walking
 
@@ -47,8 +47,8 @@ pub view Porthole() {
 
 // The outline of all that's above an elevation.
 fn above(level: F64) -> Text {
-  land = game.land.country.terrain
-  shapes = contour.trace(terrain.width, terrain.height, 8.0, at => land.elevation(at) - level)
+  terrain = game.land.country.terrain
+  shapes = contour.trace(width, height, 8.0, at => terrain.elevation(at) - level)
   ink.rounded_outlines(shapes)
 }
 
@@ -65,7 +65,7 @@ view Ground() {
     </pattern>
     <clipPath id="dry-land"><path d={@coast}/></clipPath>
   </defs>
-  <rect fill="url(#waves)" width={terrain.width} height={terrain.height}/>
+  <rect fill="url(#waves)" width={width} height={height}/>
   <path class="shallows" d={@coast}/>
   <path class="lane" d={@roads}/>
   <path class="beach" d={@coast}/>
@@ -73,7 +73,7 @@ view Ground() {
   <path class="upland" d={above(0.18)}/>
   <path class="moor" d={above(0.36)}/>
   <g clip-path="url(#dry-land)">
-    <rect fill="url(#tufts)" width={terrain.width} height={terrain.height}/>
+    <rect fill="url(#tufts)" width={width} height={height}/>
     <path class="river" d={ink.lines(game.real.rivers)}/>
     <path class="verge" d={@roads}/>
     <path class="dirt" d={@roads}/>

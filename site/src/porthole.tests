@@ -9,8 +9,8 @@ fn looks_at(tab: BrowserTab) -> Point { -points_in(tab, ".ground", "transform")[
 
 test "the window follows her from one real town to the next, by boat where there's sea" {
   tab = open_game()
-  first = world.generate(1)
-  (velm, yarrow) = (first.country.towns[7], first.country.towns[9])
+  land = world.generate(1)
+  (velm, yarrow) = (land.country.towns[7], land.country.towns[9])
   expect distance(looks_at(tab), velm) < 0.1 and tab.count(css(".sail")) == 0
 
   tab.click("Travel to Yarrow")

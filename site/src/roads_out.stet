@@ -6,9 +6,9 @@ import ./walking
 
 live penciled = game.penciled_chart
 
-fn name_of(name: Int) -> Text { game.land.names[@penciled.places[name]].text }
-
-fn destination(road: Int) -> Text { name_of(@penciled.far_end(road, game.expedition.here)) }
+fn destination(road: Int) -> Text {
+  game.land.name_on(@penciled, @penciled.far_end(road, game.expedition.here))
+}
 
 fn outward_heading(road: Int) -> Heading {
   heading = @penciled.roads[road].believed().heading
@@ -29,12 +29,12 @@ pub view Whereabouts() {
         "{road.believed().days}"
       </p>
     } else {
-      <h2>{name_of(game.expedition.here)}</h2>
+      <h2>{game.land.name_on(@penciled, game.expedition.here)}</h2>
       <p>"The town of the {game.land.names[game.expedition.here].look.words()}"</p>
     }
     if not walking.plan.is_empty() {
       <button class="small stop" on.click={walking.halt()}>
-        "Stop at {name_of(walking.next_stop)}"
+        "Stop at {game.land.name_on(@penciled, walking.next_stop)}"
       </button>
     }
   </div>

@@ -42,12 +42,12 @@ test "two tabs that set out at once agree on the journey that ended first" {
 
 test "a game that's finished in one tab ends in the other too" {
   set_time_limit(120s)
-  realm = world.generate(1)
-  journeys = hunt(realm, 0).journeys
+  land = world.generate(1)
+  journeys = hunt(land, 0).journeys
   last = journeys[journeys.size - 1]
   first = open_saved(1, journeys[..journeys.size - 1].map(journey => journey.road))
   second = open_game()
-  first.press_in("Travel to {realm.names[last.to].text}", "enter")
+  first.press_in("Travel to {land.names[last.to].text}", "enter")
   wait(10s)
   expect first.is_visible("The map is true") and second.is_visible("The map is true")
 }

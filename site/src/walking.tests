@@ -22,15 +22,15 @@ test "after any news, she goes on by the quickest way that the redrawn map has" 
   set_time_limit(120s)
   seed: Seed = each(2, 53, 1288, 9999)
   is_merger = each(false, true)
-  realm = world.generate(seed)
-  roads = hunt(realm, seed).journeys.map(journey => journey.road)
+  land = world.generate(seed)
+  roads = hunt(land, seed).journeys.map(journey => journey.road)
   taken = List.filled_by(roads.size, i => i).first_where(i => {
-    after = realm.replay(roads[..i + 1])
+    after = land.replay(roads[..i + 1])
     (if is_merger { after.doubled_towns() } else { after.tall_tales() }).found == 1
   }) else panic("a whole game has both kinds of news")
 
-  before = realm.replay(roads[..taken])
-  var traveler = realm.replay(roads[..taken + 1])
+  before = land.replay(roads[..taken])
+  var traveler = land.replay(roads[..taken + 1])
   stop = traveler.here
   (expected, learned) = (slow_days(before.chart, stop), slow_days(traveler.chart, stop))
 
@@ -41,8 +41,8 @@ test "after any news, she goes on by the quickest way that the redrawn map has" 
 
   town = far_towns.max_by(far => expected[far] - learned[far]) else panic("some town is far")
   tab = open_saved(seed, roads[..taken])
-  tab.press_in("Travel to {realm.names[before.chart.places[stop]].text}", "enter")
-  tab.press_in("Travel to {realm.names[town].text}", "enter")
+  tab.press_in("Travel to {land.names[before.chart.places[stop]].text}", "enter")
+  tab.press_in("Travel to {land.names[town].text}", "enter")
   wait(60s)
 
   stored = json.decode<Saved>(tab.stored(:local, "expedition") else "")

@@ -45,13 +45,13 @@ pub fn generate(seed: Seed) -> World {
 
   var rng = random.new(seed)
   loop {
-    land = country.generate(edit rng)
-    home = most_central(land.towns)
+    country = country.generate(edit rng)
+    home = most_central(country.towns)
     for _ in 0..8 {
-      (towns, ways) = double_towns(land, home, edit rng)
+      (towns, ways) = double_towns(country, home, edit rng)
       roads = tell_tales(ways, edit rng)
       if frozen.is_legible(Chart(towns.size, roads)) {
-        return World { seed, country: land, names: christen(towns, edit rng), roads, home }
+        return World { seed, country, names: christen(towns, edit rng), roads, home }
       }
     }
   }
@@ -93,6 +93,9 @@ pub fn World.replay(self, roads: [Int]) -> Expedition {
   expedition
 }
 
+// The name that a chart shows for a town, which may have merged into another.
+pub fn World.name_on(self, chart: Chart, name: Int) -> Text { @names[chart.places[name]].text }
+
 // Where the town that has this name really is.
 pub fn World.site(self, name: Int) -> Point { @country.towns[@names[name].town] }
 
@@ -112,19 +115,21 @@ fn most_central(towns: [Point]) -> Int {
 
 // Gives some towns a second name, under which some of their roads were reported. Returns the town
 // of each name, and the ways as they run between names.
-fn double_towns(land: Country, home: Int, edit rng: Rng) -> (List<Int>, List<Way>) {
-  require land.ways.all(way => 0 <= way.from < land.towns.size and 0 <= way.to < land.towns.size)
-  claim are_renamed(land.ways, result.1, result.0)
+fn double_towns(country: Country, home: Int, edit rng: Rng) -> (List<Int>, List<Way>) {
+  require country.ways.all(
+    way => 0 <= way.from < country.towns.size and 0 <= way.to < country.towns.size
+  )
+  claim are_renamed(country.ways, result.1, result.0)
 
-  var towns = List.filled_by(land.towns.size, town => town)
-  var ways = copy land.ways
+  var towns = List.filled_by(country.towns.size, town => town)
+  var ways = copy country.ways
 
   // The busiest towns come first, since they have the most roads to share between two names.
   var candidates = towns.filter(town => town != home)
   rng.shuffle(edit candidates)
-  candidates.sort_by(town => -min(land.ways_at(town), 4))
+  candidates.sort_by(town => -min(country.ways_at(town), 4))
   for town in candidates {
-    if towns.size == land.towns.size + doubled_count { break }
+    if towns.size == country.towns.size + doubled_count { break }
     split = split_town(ways, town, towns.size, edit rng)
     if reaches_every_name(split, towns.size + 1) {
       ways = split

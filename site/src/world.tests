@@ -3,19 +3,19 @@ import sha256
 import ./helpers { wander }
 
 test "each tale is of a real road, between names of the towns at its ends" {
-  world = generate(each(1..=20))
-  expect world.roads.size == world.country.ways.size
-  for i, road in world.roads {
-    way = world.country.ways[i]
-    expect world.names[road.from].town == way.from and world.names[road.to].town == way.to
+  land = generate(each(1..=20))
+  expect land.roads.size == land.country.ways.size
+  for i, road in land.roads {
+    way = land.country.ways[i]
+    expect land.names[road.from].town == way.from and land.names[road.to].town == way.to
   }
 }
 
 test "two merchants stretch all their roads, and the rest tell the truth" {
-  world = generate(each(1..=20))
+  land = generate(each(1..=20))
   var liars = Set<Int>(), honest = Set<Int>()
-  for i, road in world.roads {
-    leg = world.country.ways[i].leg
+  for i, road in land.roads {
+    leg = land.country.ways[i].leg
     expect road.rumor == leg or road.rumor.days > leg.days
     if road.rumor == leg { honest.add(road.teller) } else { liars.add(road.teller) }
   }
@@ -24,31 +24,31 @@ test "two merchants stretch all their roads, and the rest tell the truth" {
 }
 
 test "three towns have two names, and only those look alike" {
-  world = generate(each(1..=20))
-  expect world.names.size == 17 and Set.of(world.names.map(name => name.text)).size == 17
-  for a in world.names {
-    for b in world.names { expect (a.look == b.look) == (a.town == b.town) }
+  land = generate(each(1..=20))
+  expect land.names.size == 17 and Set.of(land.names.map(name => name.text)).size == 17
+  for a in land.names {
+    for b in land.names { expect (a.look == b.look) == (a.town == b.town) }
   }
 }
 
 test "enough travel makes any map true" (seed: Seed) {
-  world = generate(seed)
-  expect not world.set_out().is_map_true()
-  expedition = wander(world, 1000)
+  land = generate(seed)
+  expect not land.set_out().is_map_true()
+  expedition = wander(land, 1000)
   expect expedition.is_map_true()
   expect expedition.doubled_towns().found == 3
   expect expedition.tall_tales().found == expedition.tall_tales().total
 }
 
 test "being astray is measured in days, and a shift of the whole map doesn't count" {
-  world = generate(1)
-  var spots = List.filled_by(17, name => world.site(name) / 27.0 + 40.0)
-  expect world.days_astray(spots) < 0.001
+  land = generate(1)
+  var spots = List.filled_by(17, name => land.site(name) / 27.0 + 40.0)
+  expect land.days_astray(spots) < 0.001
 
   // Two names move opposite ways, which leaves the center where it was.
   spots[0].x += 8.5
   spots[1].x -= 8.5
-  expect world.days_astray(spots).is_near(1.0, 0.001)
+  expect land.days_astray(spots).is_near(1.0, 0.001)
 }
 
 test "a replay ends at the first road that she couldn't have taken" {
@@ -59,12 +59,12 @@ test "a replay ends at the first road that she couldn't have taken" {
 fn fingerprint(batch: Int) -> Text {
   var text = ""
   for number in batch * 500..(batch + 1) * 500 {
-    world = generate(Seed.of(number) else continue)
-    text.add("\n{world.home}")
-    for name in world.names { text.add(" {name.text} {name.town}") }
-    for i, road in world.roads {
+    land = generate(Seed.of(number) else continue)
+    text.add("\n{land.home}")
+    for name in land.names { text.add(" {name.text} {name.town}") }
+    for i, road in land.roads {
       text.add(" {road.from} {road.to} {road.teller}")
-      for leg in [road.rumor, world.country.ways[i].leg] {
+      for leg in [road.rumor, land.country.ways[i].leg] {
         text.add(" {leg.days} {leg.heading.name}")
       }
     }
