@@ -2,8 +2,8 @@ import test_tabs { BoundingBox, BrowserTab, css, open_tab, wait }
 import ./geometry { distance }
 import ./ink
 import ./page_helpers {
-  doubted, open_game, open_saved, points_in, quick_win, reach, silver_on_57, store_save, tallies,
-  targets, town_at, visit, whereabouts,
+  days_apart, doubted, drawn_links, open_game, open_saved, points_in, quick_win, reach,
+  silver_on_57, store_save, tallies, targets, town_at, track, visit, whereabouts,
 }
 import ./world
 
@@ -54,8 +54,7 @@ test "traveled roads are drawn to the scale on the map, and her pin is on her to
   visit(tab, ["Yarrow", "Ilmen"])
   (velm, yarrow, ilmen) = (town_at(tab, "Velm"), town_at(tab, "Yarrow"), town_at(tab, "Ilmen"))
   expect (distance(velm, yarrow) / distance(yarrow, ilmen)).is_near(8.0 / 4.0, 0.01)
-  day = tab.attribute(css(".scale-bar rect:first-child"), "width")?.to_float() else 0.0
-  expect (distance(velm, yarrow) / day).is_near(8.0, 0.05)
+  expect days_apart(tab, "Velm", "Yarrow").is_near(8.0, 0.05)
   expect points_in(tab, ".token", "transform") == [ilmen]
 }
 
@@ -70,52 +69,40 @@ test "twins become one town, which has the roads of both" {
   expect tab.count(css(".town")) == 16 and tab.texts(css(".alias")) == ["or Kessock"]
 }
 
-// The towns that each road is drawn between, found by where its ends are in the picture.
-fn drawn_links(tab: BrowserTab) -> List<Text> {
-  towns = tab.texts(css(".town .name"))
-  spots = towns.map(town => town_at(tab, town))
-  List.filled_by(tab.count(css(".road")), road => {
-    curve = points_in(tab, ".roads > :nth-child({road + 1}) .track", "d")
-    [curve[0], curve[2]]
-      .map(end => towns[spots.find(end) else panic("a road ends nowhere")])
-      .join("-")
-  })
-}
-
 test "the roads join the same towns before, during and after a redrawing" {
   tab = open_game()
   land = world.generate(1)
   links = land.roads.map(road => "{land.names[road.from].text}-{land.names[road.to].text}")
-  expect drawn_links(tab) == links
+  expect drawn_links(tab, ".map") == links
 
   start = town_at(tab, "Yarrow")
   tab.click("Travel to Yarrow")
   wait(4.6s)
   midway = town_at(tab, "Yarrow")
-  expect drawn_links(tab) == links
+  expect drawn_links(tab, ".map") == links
   wait(3s)
   expect midway != start and midway != town_at(tab, "Yarrow")
-  expect drawn_links(tab) == links
+  expect drawn_links(tab, ".map") == links
 
   visit(tab, ["Jorvale", "Kessock", "Velm", "Farrow", "Korda"])
-  expect drawn_links(tab) == links.map(link => link.replace("Korda", "Kessock"))
+  expect drawn_links(tab, ".map") == links.map(link => link.replace("Korda", "Kessock"))
 }
 
 test "the roads join the same towns while doubts bend the map, one on top of another" {
   set_time_limit(120s)
   tab = open_saved(1, [5, 0, 0, 5, 4])
-  links = drawn_links(tab)
+  links = drawn_links(tab, ".map")
   for name in ["Oda", "Bram", "Oda"] {
     start = town_at(tab, "Yarrow")
     tab.click("Doubt {name}")
     wait(0.8s)
-    expect town_at(tab, "Yarrow") != start and drawn_links(tab) == links
+    expect town_at(tab, "Yarrow") != start and drawn_links(tab, ".map") == links
   }
 }
 
 // The towns that are shown where a road's line ends.
 fn towns_at_end(tab: BrowserTab, road: Int, is_far_end: Bool) -> List<Text> {
-  curve = points_in(tab, ".roads > :nth-child({road + 1}) .track", "d")
+  curve = track(tab, ".map", road)
   tab.texts(css(".town[transform='{ink.translate(curve[if is_far_end { 2 } else { 0 }])}'] .name"))
 }
 
@@ -164,7 +151,7 @@ test "whatever interrupts a merger, and whenever, every road ends on a town that
         wait(0.6s)
       }
     }
-    :other_tab => tab.store(:local, "expedition", `{"seed":1,"roads":[5,0,0,5,4],"doubts":[0]}`)
+    :other_tab => store_save(tab, 1, [5, 0, 0, 5, 4], doubts: [0])
     :setting_out => {
       tab.click("Doubt Oda")
       tab.press_in("Travel to Galata", "enter")
@@ -175,9 +162,9 @@ test "whatever interrupts a merger, and whenever, every road ends on a town that
   }
 
   wait(1s)
-  expect drawn_links(tab).size == 23
+  expect drawn_links(tab, ".map").size == 23
   wait(8s)
-  expect tab.count(css(".town")) == 16 and drawn_links(tab).size == 23
+  expect tab.count(css(".town")) == 16 and drawn_links(tab, ".map").size == 23
 }
 
 test "a second click on a road doesn't take it twice" {
@@ -214,7 +201,7 @@ test "nothing that's pressed at random breaks the page" {
 }
 
 // Where the map is, from the corner of its frame.
-fn picture(tab: BrowserTab) -> BoundingBox {
+fn map_in_frame(tab: BrowserTab) -> BoundingBox {
   (map, frame) = (tab.bounding_box(css(".map")), tab.bounding_box(css(".zoomable-frame")))
   BoundingBox { ..map, x: map.x - frame.x, y: map.y - frame.y }
 }
@@ -241,19 +228,19 @@ test "tabbing to Dunmarrow on a zoomed map brings it into view, and the whole ma
   towns = tab.texts(css(".town .name"))
   for _ in 0..2 { tab.click("Zoom in") }
   wait(1s)
-  zoomed = picture(tab)
+  zoomed = map_in_frame(tab)
   tab.focus(css(".zoomable-frame"))
   for town in towns[..5] { tab_to(tab, town) }
-  expect is_in_view(tab, "Dunmarrow") and picture(tab).width.is_near(zoomed.width, 0.01)
+  expect is_in_view(tab, "Dunmarrow") and map_in_frame(tab).width.is_near(zoomed.width, 0.01)
   expect whereabouts(tab)[0] == "Velm" and tallies(tab)[0] == "0"
 
   tab.click("Show all")
   wait(1s)
-  whole = picture(tab)
+  whole = map_in_frame(tab)
   tab.focus(css(".zoomable-frame"))
   for town in towns {
     tab_to(tab, town)
-    expect picture(tab) == whole
+    expect map_in_frame(tab) == whole
   }
 }
 
@@ -267,10 +254,10 @@ test "tabbing pans just when a town isn't wholly in view, on any screen and at a
   wait(1s)
   tab.focus(css(".zoomable-frame"))
   for town in tab.texts(css(".town .name")) {
-    (before, was_in_view) = (picture(tab), is_in_view(tab, town))
+    (before, was_in_view) = (map_in_frame(tab), is_in_view(tab, town))
     tab_to(tab, town)
-    expect is_in_view(tab, town) and picture(tab).width.is_near(before.width, 0.01)
-    after = picture(tab)
+    expect is_in_view(tab, town) and map_in_frame(tab).width.is_near(before.width, 0.01)
+    after = map_in_frame(tab)
     expect (after.x.is_near(before.x, 0.01) and after.y.is_near(before.y, 0.01)) == was_in_view
 
     // The map isn't pulled in from the frame's edge, and the page isn't scrolled away from the
@@ -297,10 +284,10 @@ test "a click on a town whose name is cut off pans nothing" {
   wait(1s)
   expect not is_in_view(tab, "Farrow")
 
-  before = picture(tab)
+  before = map_in_frame(tab)
   tab.click("Travel to Farrow")
   wait(8s)
-  expect whereabouts(tab)[0] == "Farrow" and picture(tab) == before
+  expect whereabouts(tab)[0] == "Farrow" and map_in_frame(tab) == before
 }
 
 // Presses Tab until the focus is on the target, and then Enter.

@@ -3,8 +3,8 @@ import ./geometry { distance }
 import ./helpers { doubts_of, wander }
 import ./lore { Merchant }
 import ./page_helpers {
-  doubted, open_game, open_saved, points_in, quick_win, roads_out, shown_days, tallies, targets,
-  town_at, verdict, visit, whereabouts,
+  days_apart, doubted, open_game, open_saved, points_in, quick_win, roads_out, shown_days, tallies,
+  targets, town_at, verdict, visit, whereabouts,
 }
 import ./world { Seed }
 
@@ -56,14 +56,8 @@ const brams_halved: List<(Int, Int)> = [(4, 5), (8, 5), (9, 5), (22, 4)]
 const piets_halved: List<(Int, Int)> = [(7, 4), (17, 4), (19, 4), (21, 4)]
 const cosimos_halved: List<(Int, Int)> = [(14, 6), (15, 5), (16, 5)]
 
-fn days_apart(tab: BrowserTab, from: Str, to: Str) -> F64 {
-  day = tab.attribute(css(".scale-bar rect:first-child"), "width")?.to_float()
-    else panic("the map has a scale")
-  distance(town_at(tab, from), town_at(tab, to)) / day
-}
-
 // Where the towns, their names, the roads, their days, the coast and the sheet are drawn.
-fn picture(tab: BrowserTab) -> List<Text?> {
+fn inking(tab: BrowserTab) -> List<Text?> {
   towns = tab.texts(css(".town .name")).map(town => "[aria-label='Travel to {town}']")
   roads = List.filled_by(23, road => ".roads > :nth-child({road + 1})")
   moved = towns + towns.map(town => "{town} > g:last-child") + roads.map(road => "{road} .days")
@@ -115,11 +109,11 @@ test "a right doubt draws its road shorter, and clearing it puts every town back
 test "her way goes by her doubts, and clearing one puts everything back" with test_tabs {
   set_time_limit(120s)
   tab = open_game()
-  start = picture(tab)
+  start = inking(tab)
   for traced in ["6 9 4", "8 4", "6 9 4"] {
     tab.hover("Travel to Ilmen")
     expect tab.texts(css(".traced .days")).join(" ") == traced
-    expect (picture(tab) == start) == doubted(tab).is_empty()
+    expect (inking(tab) == start) == doubted(tab).is_empty()
     tab.click("Doubt Oda")
     wait(3s)
   }
@@ -134,9 +128,9 @@ test "a second doubt bends the map on from where it is, and clears by itself" wi
   tab = open_game()
   tab.click("Doubt Bram")
   wait(each(0s, 1s))
-  midway = picture(tab)
+  midway = inking(tab)
   tab.click("Doubt Piet")
-  expect picture(tab) == midway and shown_days(tab) == told_but(brams_halved + piets_halved)
+  expect inking(tab) == midway and shown_days(tab) == told_but(brams_halved + piets_halved)
   tab.click("Doubt Piet")
   expect doubted(tab) == ["Bram"] and shown_days(tab) == told_but(brams_halved)
 
@@ -144,7 +138,7 @@ test "a second doubt bends the map on from where it is, and clears by itself" wi
   other.set_frame_rate(4)
   other.click("Doubt Bram")
   wait(3s)
-  expect picture(tab) == picture(other) and picture(tab) != midway
+  expect inking(tab) == inking(other) and inking(tab) != midway
 }
 
 test "a doubt that's cleared after some journeys leaves no trace" with test_tabs {
@@ -156,10 +150,10 @@ test "a doubt that's cleared after some journeys leaves no trace" with test_tabs
 
   // The twin that she has just merged away doesn't come back while the map bends.
   always(() => tab.count(css(".town")) == 16, () => wait(3s))
-  (cleared, days) = (picture(tab), shown_days(tab))
+  (cleared, days) = (inking(tab), shown_days(tab))
   tab.close()
   fresh = open_saved(1, [5, 0, 0, 5, 4])
-  expect picture(fresh) == cleared and shown_days(fresh) == days
+  expect inking(fresh) == cleared and shown_days(fresh) == days
 }
 
 test "an exaggerator's roads stay red, and one that she has traveled keeps its days"
@@ -182,7 +176,10 @@ test "an exaggerator's roads stay red, and one that she has traveled keeps its d
 }
 
 test "a save from before there were doubts has none, and doubts catch no tales" with test_tabs {
-  tab = open_saved(1, [6, 9, 22, 21, 11, 12])
+  tab = open_blank_tab()
+  tab.store(:local, "expedition", `{"seed":1,"roads":[6,9,22,21,11,12]}`)
+  tab.visit("/")
+  tab.set_frame_rate(4)
   expect whereabouts(tab)[0] == "Thole" and doubted(tab) == []
   for name in ["Oda", "Cosimo"] { tab.click("Doubt {name}") }
   wait(3s)

@@ -30,7 +30,7 @@ test "travel brings the inked coast to within a day of the real one" {
 }
 
 // Every point of a drawing that bends with it.
-fn points_of(drawing: Drawing) -> List<Point> {
+fn bending_points(drawing: Drawing) -> List<Point> {
   Landscape { graticule, coasts, rivers, peaks, trees } = drawing.landscape
   lines = [drawing.towns, drawing.name_shifts, drawing.days_shifts, drawing.edge, peaks, trees]
     + graticule
@@ -43,15 +43,15 @@ test "a redrawing goes evenly from the old map to the new one" {
   land = world.generate(1)
   real = landscape.survey(land)
   (first, last) = (draw(land, real, land.set_out().chart), draw(land, real, wander(land, 30).chart))
-  (from, to) = (points_of(first), points_of(last))
+  (from, to) = (bending_points(first), bending_points(last))
   for share in [0.0, 0.25, 1.0] {
     shown = first.mix(last, share)
     expect shown.day_length.is_near(
       first.day_length * (1.0 - share) + last.day_length * share,
       0.001,
     )
-    expect points_of(shown).size == from.size
-    for i, at in points_of(shown) {
+    expect bending_points(shown).size == from.size
+    for i, at in bending_points(shown) {
       expect distance(at, from[i] * (1.0 - share) + to[i] * share) < 0.001
     }
   }

@@ -29,11 +29,12 @@ pub view Ending() {
 
   live is_true = game.expedition.is_map_true()
   live is_shortest = @is_true and @replay == :shortest_way
-  live journeys = if @is_shortest { game.shortest_way.journeys } else { game.expedition.journeys }
+  live replayed = if @is_shortest { game.shortest_way } else { game.expedition }
+  live journeys = @replayed.journeys
   live losses: List<Loss> = if @is_true { game.losses } else { [] }
   live picked: Loss? = @losses.first_where(loss => loss.journey == @picked_journey)
   live journey_count: Int = @picked?.journey else max(@journeys.size - @rewound, 0)
-  live later = game.land.replay(@journeys[..@journey_count].map(journey => journey.road))
+  live later = game.land.replay(@replayed.roads_taken()[..@journey_count])
   live is_last_map = not @is_shortest and @journey_count == @journeys.size
 
   fn watch(chosen: Replay, left_out: Int = 0) {

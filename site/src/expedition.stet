@@ -191,6 +191,9 @@ fn Expedition.earlier_name(self, name: Int) -> Int? {
   none
 }
 
+// Her roads in order, as a save has them.
+pub fn Expedition.roads_taken(self) -> List<Int> { @journeys.map(journey => journey.road) }
+
 pub fn Expedition.days_gone(self) -> Int { @journeys.sum(journey => journey.days) }
 
 pub fn Expedition.is_tall_tale(self, road: Int) -> Bool {

@@ -26,7 +26,7 @@ pub fn reset(saved: Saved) {
 }
 
 pub fn as_saved() -> Saved {
-  Saved { seed: @land.seed, roads: @roads_taken, doubts: @doubts.keys() }
+  Saved { seed: @land.seed, roads: @expedition.roads_taken(), doubts: @doubts.keys() }
 }
 
 // Returns false if the road doesn't start where she is.
@@ -42,8 +42,7 @@ pub live penciled_chart = doubt.pencil_in(@expedition.chart, @doubts)
 // Whether she has set out on a game that isn't finished, which starting another would forget.
 pub live is_under_way = not @expedition.journeys.is_empty() and not @expedition.is_map_true()
 
-live roads_taken = @expedition.journeys.map(journey => journey.road)
 live guide = Guide(@land)
 pub live fewest_days = @guide.fewest_days()
 pub live shortest_way = @guide.shortest_way()
-pub live losses = @guide.losses(@roads_taken)
+pub live losses = @guide.losses(@expedition.roads_taken())

@@ -84,7 +84,7 @@ fn measured(tab: BrowserTab, map: Str) -> Print {
 test "every name and number is clear on the page, in both sizes of lettering" with test_tabs {
   set_time_limit(180s)
   land = world.generate(each(1, 42, 105, 285))
-  roads = hunt(land, 0).journeys.map(journey => journey.road)
+  roads = hunt(land, 0).roads_taken()
   for taken in [1, roads.size / 2, roads.size] {
     tab = open_saved(land.seed, roads[..taken])
     for width in [390, 1280] {
@@ -156,7 +156,7 @@ fn modeled(land: World, stage: Expedition, drawn: Drawing) -> Print {
 fn misprints_in_game(seed: Seed, hand: Hand) -> List<List<Text>> {
   land = world.generate(seed)
   real = landscape.survey(land)
-  roads = hunt(land, seed).journeys.map(journey => journey.road)
+  roads = hunt(land, seed).roads_taken()
   List.filled_by(roads.size + 1, taken => {
     stage = land.replay(roads[..taken])
     misprints(modeled(land, stage, drawing.draw(land, real, stage.chart, hand, stage.here)))

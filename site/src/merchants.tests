@@ -1,6 +1,6 @@
 import test_tabs { BrowserTab, css, open_tab, wait }
 import ./lore { Merchant }
-import ./page_helpers { open_game, open_saved, quick_win, visit }
+import ./page_helpers { open_game, open_saved, quick_win, store_save, visit }
 
 with test_tabs
 
@@ -49,11 +49,7 @@ test "whatever was pointed at, nothing is lit once the table has gone and come b
 
   // A new map has a table of its own.
   is_new_map = each(false, true)
-  if is_new_map {
-    tab.store(:local, "expedition", `{"seed":2,"roads":[]}`)
-  } else {
-    tab.press_in("Compare maps", "enter")
-  }
+  if is_new_map { store_save(tab, 2, []) } else { tab.press_in("Compare maps", "enter") }
 
   tab.hover(css("h1"))
   if not is_new_map { tab.press_in("Back to the road", "enter") }

@@ -3,6 +3,7 @@
 //
 //     Oda:    Velm-Yarrow 16 (really 8), Velm-Corvo 11 (6), Farrow-Thole 11 (7), Sarn-Ulver 14 (7)
 //     Cosimo: Farrow-Ansk 11 (7), Durazzo-Ansk 10 (6), Dunmarrow-Brannock 10 (5)
+import json
 import test_tabs { BrowserTab, becomes_true, css, open_blank_tab, open_tab, wait }
 import ./geometry { Point }
 import ./world { Seed }
@@ -24,9 +25,9 @@ pub fn open_saved(seed: Int, roads: [Int]) -> BrowserTab {
 }
 
 // The page hears of this as it would of another tab's save.
-pub fn store_save(tab: BrowserTab, seed: Int, roads: [Int]) {
-  taken = roads.map(road => "{road}").join(",")
-  tab.store(:local, "expedition", "\{\"seed\":{seed},\"roads\":[{taken}]}")
+pub fn store_save(tab: BrowserTab, seed: Int, roads: [Int], doubts: List<Int> = []) {
+  (taken, ticked) = (json.encode(roads.list()), json.encode(doubts))
+  tab.store(:local, "expedition", "\{\"seed\":{seed},\"roads\":{taken},\"doubts\":{ticked}}")
 }
 
 pub fn start_map(tab: BrowserTab, number: Str) {
@@ -101,10 +102,10 @@ pub fn whereabouts(tab: BrowserTab) -> List<Text> { tab.texts(css(".whereabouts 
 
 // The numbers in a transform or a path, in pairs.
 pub fn points_in(tab: BrowserTab, selector: Str, attribute: Str) -> List<Point> {
-  points_of(tab.attribute(css(selector), attribute) else panic("{selector} has no {attribute}"))
+  parse_points(tab.attribute(css(selector), attribute) else panic("{selector} has no {attribute}"))
 }
 
-pub fn points_of(take text: Text) -> List<Point> {
+fn parse_points(take text: Text) -> List<Point> {
   for word in ["translate(", ")", "M", "Q", "L", "Z"] { text = text.replace(word, " ") }
   numbers = text.words().list().map(word => word.to_float() else panic("{word} isn't a number"))
   List.filled_by(numbers.size / 2, i => geometry.point(numbers[2 * i], numbers[2 * i + 1]))
@@ -118,4 +119,36 @@ pub fn marked_town(tab: BrowserTab) -> List<Text> {
 
 pub fn town_at(tab: BrowserTab, town: Str) -> Point {
   points_in(tab, "[aria-label='Travel to {town}']", "transform")[0]
+}
+
+// The start, the bend and the end of a road's line. `map` is the selector of one of the page's
+// maps.
+pub fn track(tab: BrowserTab, map: Str, road: Int) -> List<Point> {
+  points_in(tab, "{map} .roads > :nth-child({road + 1}) .track", "d")
+}
+
+// The towns that each road is drawn between, found by where its ends are in the picture.
+pub fn drawn_links(tab: BrowserTab, map: Str) -> List<Text> {
+  names = tab.texts(css("{map} .town .name"))
+  spots = tab.texts(css("{map} .town")).map(label => {
+    parse_points(tab.attribute(css("{map} .town", text: label), "transform") else "")[0]
+  })
+
+  List.filled_by(tab.count(css("{map} .road")), road => {
+    curve = track(tab, map, road)
+    [curve[0], curve[2]]
+      .map(end => names[spots.find(end) else panic("a road ends nowhere")])
+      .join("-")
+  })
+}
+
+// How long a day is on a map, by the scale that's drawn on it.
+pub fn day_length(tab: BrowserTab, map: Str) -> F64 {
+  tab.attribute(css("{map} .scale-bar rect:first-child"), "width")?.to_float()
+    else panic("{map} has no scale")
+}
+
+// How many days apart two towns are drawn.
+pub fn days_apart(tab: BrowserTab, from: Str, to: Str) -> F64 {
+  geometry.distance(town_at(tab, from), town_at(tab, to)) / day_length(tab, ".map")
 }

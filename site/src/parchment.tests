@@ -4,7 +4,7 @@ import test_tabs { BrowserTab, css, wait }
 import ./geometry { distance }
 import ./helpers { hunt }
 import ./lore { Merchant }
-import ./page_helpers { open_saved, points_in, points_of }
+import ./page_helpers { day_length, drawn_links, open_saved, points_in, track }
 import ./world
 
 with test_tabs
@@ -31,25 +31,6 @@ fn model_links(land: World, roads: [Int]) -> List<Text> {
   land.roads.map(road => "{shown_name(land, roads, road.from)}-{shown_name(land, roads, road.to)}")
 }
 
-// The towns that each road is drawn between, found by where its ends are in the picture.
-fn drawn_links(tab: BrowserTab, map: Str) -> List<Text> {
-  names = tab.texts(css("{map} .town .name"))
-  spots = tab.texts(css("{map} .town")).map(label => {
-    points_of(tab.attribute(css("{map} .town", text: label), "transform") else "")[0]
-  })
-
-  List.filled_by(tab.count(css("{map} .road")), road => {
-    curve = track(tab, map, road)
-    [curve[0], curve[2]]
-      .map(end => names[spots.find(end) else panic("a road ends nowhere")])
-      .join("-")
-  })
-}
-
-fn track(tab: BrowserTab, map: Str, road: Int) -> List<Point> {
-  points_in(tab, "{map} .roads > :nth-child({road + 1}) .track", "d")
-}
-
 fn expect_map(tab: BrowserTab, map: Str, land: World, roads: [Int]) {
   shown = List.filled_by(land.names.size, name => shown_name(land, roads, name))
   expect tab.texts(css("{map} .town .name")).sorted() == Set.of(shown).keys().sorted()
@@ -57,7 +38,7 @@ fn expect_map(tab: BrowserTab, map: Str, land: World, roads: [Int]) {
   expect tab.count(css("{map} .road.traveled")) == Set.of(roads).size
 
   labels = tab.texts(css("{map} .road .days"))
-  day = tab.attribute(css("{map} .scale-bar rect:first-child"), "width")?.to_float() else 0.0
+  day = day_length(tab, map)
   for i, tale in land.roads {
     if roads.has(i) {
       days = land.country.ways[i].leg.days
@@ -75,8 +56,8 @@ fn expect_map(tab: BrowserTab, map: Str, land: World, roads: [Int]) {
 test "on any map, the roads stay on their towns before, during and after each merger" {
   set_time_limit(120s)
   land = world.generate(each(2, 1167, 2897, 9999))
-  journeys = hunt(land, 0).journeys
-  roads = journeys.map(journey => journey.road)
+  played = hunt(land, 0)
+  (journeys, roads) = (played.journeys, played.roads_taken())
   expect journeys.count(journey => journey.known_as is not none) == 3
   for i, journey in journeys {
     if journey.known_as is none { continue }
@@ -100,7 +81,7 @@ test "on any map, the roads stay on their towns before, during and after each me
 test "the two maps of the ending have every road, between the right towns and with its days" {
   set_time_limit(120s)
   land = world.generate(each(1, 2897))
-  roads = hunt(land, 0).journeys.map(journey => journey.road)
+  roads = hunt(land, 0).roads_taken()
   tab = open_saved(land.seed, roads)
   expect_map(tab, ".plate-first", land, [])
   expect_map(tab, ".plate-last", land, roads)
@@ -112,7 +93,7 @@ test "the two maps of the ending have every road, between the right towns and wi
 test "the reckoning has each traveled road once, as she first took it, under the names on the map" {
   set_time_limit(120s)
   land = world.generate(each(2, 2897))
-  roads = hunt(land, 0).journeys.map(journey => journey.road)
+  roads = hunt(land, 0).roads_taken()
   met = names_met(land, roads)
   var rows = List<Text>()
   for i, road in roads {

@@ -1,17 +1,14 @@
-import json
 import test_tabs { css, open_blank_tab, wait }
 import ./helpers { hunt }
 import ./page_helpers {
-  doubted, names_of, open_game, open_saved, roads_out, shown_days, start_map, tallies, town_at,
-  visit, whereabouts,
+  doubted, names_of, open_game, open_saved, roads_out, shown_days, start_map, store_save, tallies,
+  town_at, visit, whereabouts,
 }
 import ./world { Seed }
 
 with test_tabs
 
-fn winning_roads(seed: Seed) -> List<Int> {
-  hunt(world.generate(seed), 0).journeys.map(journey => journey.road)
-}
+fn winning_roads(seed: Seed) -> List<Int> { hunt(world.generate(seed), 0).roads_taken() }
 
 test "a reload keeps her journeys, apart from one that she hadn't finished" {
   tab = open_game()
@@ -43,9 +40,9 @@ test "two tabs that set out at once agree on the journey that ended first" {
 test "a game that's finished in one tab ends in the other too" {
   set_time_limit(120s)
   land = world.generate(1)
-  journeys = hunt(land, 0).journeys
-  last = journeys[journeys.size - 1]
-  first = open_saved(1, journeys[..journeys.size - 1].map(journey => journey.road))
+  played = hunt(land, 0)
+  last = played.journeys[played.journeys.size - 1]
+  first = open_saved(1, played.roads_taken()[..played.journeys.size - 1])
   second = open_game()
   first.press_in("Travel to {land.names[last.to].text}", "enter")
   wait(10s)
@@ -58,8 +55,7 @@ test "a tab that hears of a save shows just what it would after a reload" {
   tab = open_saved(1, whole_game[..each(3, whole_game.size)])
   seed: Seed = each(1, 2)
   roads = winning_roads(seed)
-  heard = Saved { seed, roads: copy roads[..each(0, 5, roads.size)] }
-  tab.store(:local, "expedition", json.encode(heard))
+  store_save(tab, seed, roads[..each(0, 5, roads.size)])
   wait(5s)
   before_reload = tab.screen()
   tab.reload()
@@ -152,7 +148,7 @@ test "a doubt from another tab doesn't close the comparison" {
 
 test "a saved doubt of no merchant is passed over, and she can doubt though nothing can be saved" {
   tab = open_blank_tab()
-  tab.store(:local, "expedition", `{"seed":1,"roads":[6],"doubts":[5,99,-1,5]}`)
+  store_save(tab, 1, [6], doubts: [5, 99, -1, 5])
   tab.visit("/")
   expect tallies(tab)[0] == "6" and doubted(tab) == ["Cosimo"]
   tab.set_storage_full(true)

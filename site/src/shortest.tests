@@ -69,7 +69,7 @@ test "the days still needed are the slow model's, at any stage in a small world"
 test "the days still needed are the slow model's, late in a real game" {
   set_time_limit(120s)
   guide = guide_to(each(1, 5, 57))
-  roads = helpers.hunt(guide.land, 0).journeys.map(journey => journey.road)
+  roads = helpers.hunt(guide.land, 0).roads_taken()
   for left in 0..7 {
     stage = guide.land.replay(roads[..roads.size - left])
     expect guide.days_needed(stage) == slow_days_needed(stage)
@@ -80,7 +80,7 @@ test "each journey's lost days are the slow model's, in a small world" (seed: u1
   set_time_limit(120s)
   land = small_world(seed)
   played = wander(land, 12, seed)
-  roads = played.journeys.map(journey => journey.road)
+  roads = played.roads_taken()
   var expected = List<(Int, Int, Int, Int)>()
   for i, journey in played.journeys {
     (before, after) = (land.replay(roads[..i]), land.replay(roads[..i + 1]))
@@ -102,7 +102,7 @@ test "each journey's lost days are the slow model's, in a small world" (seed: u1
 // of every map.
 fn has_exact_way(seed: Seed) -> Bool {
   guide = guide_to(seed)
-  played = guide.land.replay(guide.shortest_way().journeys.map(journey => journey.road))
+  played = guide.land.replay(guide.shortest_way().roads_taken())
   played.is_map_true() and played.score.days == guide.fewest_days()
 }
 

@@ -23,7 +23,7 @@ test "after any news, she goes on by the quickest way that the redrawn map has" 
   seed: Seed = each(2, 53, 1288, 9999)
   is_merger = each(false, true)
   land = world.generate(seed)
-  roads = hunt(land, seed).journeys.map(journey => journey.road)
+  roads = hunt(land, seed).roads_taken()
   taken = List.filled_by(roads.size, i => i).first_where(i => {
     after = land.replay(roads[..i + 1])
     (if is_merger { after.doubled_towns() } else { after.tall_tales() }).found == 1

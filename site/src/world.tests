@@ -52,7 +52,7 @@ test "being astray is measured in days, and a shift of the whole map doesn't cou
 }
 
 test "a replay ends at the first road that she couldn't have taken" {
-  expect generate(1).replay([6, 9, 0, 22]).journeys.map(journey => journey.road) == [6, 9]
+  expect generate(1).replay([6, 9, 0, 22]).roads_taken() == [6, 9]
 }
 
 // A digest of all that a save relies on, in one batch of 500 worlds.
