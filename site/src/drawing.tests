@@ -276,7 +276,7 @@ test "no roads cross on any first map" (seed: world.Seed) {
   expect not has_crossing(world.generate(seed).set_out().chart)
 }
 
-test "nor do they on the first fifty, if she doubts any one merchant" {
+test "no roads cross on the first maps of numbers 1 to 50, if she doubts any one merchant" {
   set_time_limit(120s)
   told = world.generate(each(1..=50)).set_out().chart
   for teller in 0..6 {

@@ -224,12 +224,12 @@ test "at day 0, no one doubt draws a road over two days longer than its guess" (
   expect honors_each_doubt(seed)
 }
 
-test "at day 0, nor do any doubts together" (seed: Seed, choice: u8) {
+test "at day 0, no set of doubts draws a road over two days longer than its guess" (seed: Seed, choice: u8) {
   set_time_limit(120s)
   expect honors_guesses(world.generate(seed), doubts_of(choice))
 }
 
-test "nor do the doubts that take the most drafts" {
+test "the doubts that take the most drafts leave no road over two days longer than its guess" {
   (seed, choice) = each((1343, 20), (1343, 21), (4056, 25), (4056, 57))
   expect honors_guesses(world.generate(seed), doubts_of(choice))
 }

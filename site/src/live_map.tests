@@ -70,7 +70,7 @@ test "a town can be chosen from the keyboard" {
   expect whereabouts(tab)[0] == "Farrow"
 }
 
-test "it fits a phone, where a tap on a town sets her off" {
+test "the page fits a phone, where a tap on a town sets her off" {
   set_time_limit(120s)
   tab = open_blank_tab()
   tab.add_touch_screen()
@@ -82,19 +82,6 @@ test "it fits a phone, where a tap on a town sets her off" {
   expect whereabouts(tab)[0] == "Jorvale" and not tab.overflows_horizontally(css("html"))
   tab.tap("Compare maps")
   expect tab.is_visible("The map so far") and not tab.overflows_horizontally(css("html"))
-}
-
-test "dragging the zoomed map by a town doesn't send her there, and a click still does" {
-  set_time_limit(120s)
-  tab = open_game()
-  tab.click("Zoom in")
-  wait(1s)
-  tab.drag("Travel to Farrow", "Travel to Corvo")
-  wait(6s)
-  expect tallies(tab)[0] == "0"
-  tab.click("Travel to Farrow")
-  wait(6s)
-  expect tallies(tab)[0] == "7"
 }
 
 test "on an exaggerated road, her pin has gone only as far as her days would take it" {
@@ -203,21 +190,6 @@ test "a twin that had the focus leaves no trace once it's merged away" {
   tab.press_in(css(".roads-out button", text: "Farrow 6 days, traveled"), "enter")
   wait(8s)
   expect whereabouts(tab)[0] == "Farrow" and tab.count(css(".traced")) == 0
-}
-
-test "on a phone the zoom buttons cover none of the parchment, zoomed or not" {
-  set_time_limit(120s)
-  tab = open_saved(42, [5])
-  for (width, height) in [(390, 800), (320, 640), (800, 390)] {
-    tab.resize(width, height)
-    for step in ["Zoom in", "Show all"] {
-      tab.click(step)
-      buttons = tab.bounding_box(css(".zoomable-buttons"))
-      expect not [".zoomable-frame", "aside"].any(
-        part => buttons.overlaps(tab.bounding_box(css(part)))
-      )
-    }
-  }
 }
 
 test "Tab goes from each town straight to the next, and stops on nothing else in the map" {

@@ -25,7 +25,7 @@ test "the same number starts the same map again" {
   expect whereabouts(tab)[0] == "Velm" and tallies(tab) == ["0", "0 of 7", "0 of 3"]
 }
 
-test "a bad number can't be used, and canceling loses nothing" {
+test "a bad map number can't be used, and canceling loses nothing" {
   tab = open_game()
   visit(tab, ["Yarrow"])
   tab.click("New map")
@@ -138,7 +138,7 @@ fn focus_on(tab: BrowserTab, asker: Str) {
   tab.focus(asker)
 }
 
-test "however the question was asked, no run of the same press answers it" {
+test "however she was asked to give up her game, no run of the same press says yes" {
   set_time_limit(180s)
   (width, height) = each((320, 640), (390, 800), (1280, 800))
   tab = open_under_way(width, height)
@@ -159,7 +159,7 @@ test "however the question was asked, no run of the same press answers it" {
   }
 }
 
-test "nor does holding the key down, however slowly it repeats" {
+test "holding Enter down doesn't give up her game, however slowly it repeats" {
   set_time_limit(120s)
   tab = open_under_way(1280, 800)
   focus_on(tab, each(askers))
@@ -171,7 +171,7 @@ test "nor does holding the key down, however slowly it repeats" {
   }
 }
 
-test "she can choose Set out at once, by any other press" {
+test "she can choose Set out at once, by any press that isn't a repeat" {
   set_time_limit(120s)
   tab = open_under_way(1280, 800)
   asker = each(askers)
