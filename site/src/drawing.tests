@@ -203,10 +203,12 @@ test "towns have room in the games that once crowded them" {
     (1428, []),
     // A town is wedged, and has to be nudged.
     (167, [5, 1, 10, 11, 21, 23, 9, 8, 4, 6]),
-    // Two towns were on one spot. The traveled roads fold over, and have to be sketched again.
+    // No nudge helps, so the map has to be rebuilt round the traveled roads.
+    (152, [4, 15, 22, 21, 9, 8, 0]),
+    // Two towns were on one spot. The springs swing a traveled road round, which is turned back.
     (1737, [19, 10, 2, 17, 18, 4, 1, 12, 11, 0, 9, 8, 15, 16, 6, 21]),
   ]
-  (seed, roads) = games[each(0..4)]
+  (seed, roads) = games[each(0..5)]
   land = world.generate(seed)
   expect land.replay(roads).journeys.size == roads.size
   expect faults_in_game(land, land.replay(roads)) == []

@@ -17,10 +17,13 @@ fn drawn_crossings(chart: Chart) -> Int {
   straight_crossings(spots(chart), between_places(chart).0)
 }
 
-// How many roads cross after the first stage.
-fn arranged_crossings(chart: Chart) -> Int {
+// The drafts can hide a crossing that an earlier stage added, so this looks before them too.
+fn expect_no_crossing_added(chart: Chart) {
   (spans, places) = between_places(chart)
-  straight_crossings(arrange(chart.places.size, spans, places), spans)
+  arranged = arrange(chart.places.size, spans, places)
+  fit = rods.reconcile(arranged, spans, places) else room.make_room(arranged, spans, places)
+  expect straight_crossings(fit, spans) <= straight_crossings(arranged, spans)
+  expect drawn_crossings(chart) <= straight_crossings(arranged, spans)
 }
 
 test "rumors bend to a traveled road, and it doesn't bend to them" {
@@ -87,11 +90,18 @@ test "the true maps that springs alone left furthest astray are within half a da
   expect land.days_astray(spots(land.replay(roads).chart)) < 0.5
 }
 
-test "the later steps add no crossing, where their first try would" {
-  games: List<(Seed, List<Int>)> = [(1998, []), (1100, [12, 6])]
-  (seed, taken) = games[each(0..2)]
+test "the later stages add no crossing, though some of their tries have one" {
+  games: List<(Seed, List<Int>)> = [
+    // As rods, the tales all fit, but they cross.
+    (1998, []),
+    // The first try that gives the towns room has a crossing.
+    (827, [12, 8, 21]),
+    // The springs leave three crossings, and the harder nudges leave more.
+    (1100, [12, 6]),
+  ]
+  (seed, taken) = games[each(0..3)]
   chart = world.generate(seed).replay(taken).chart
-  expect drawn_crossings(chart) <= arranged_crossings(chart)
+  expect_no_crossing_added(chart)
 }
 
 test "a chart whose roads can't help crossing isn't legible" {
@@ -114,9 +124,7 @@ test "a road that she walked north isn't drawn running south" {
 
 test "turning a traveled road the right way round doesn't tangle the others" {
   land = world.generate(each(274, 411, 510, 533, 598))
-  for chart in charts_of(land, wander(land, 40, 1)) {
-    expect drawn_crossings(chart) <= arranged_crossings(chart)
-  }
+  for chart in charts_of(land, wander(land, 40, 1)) { expect_no_crossing_added(chart) }
 }
 
 // A road is drawn this long, on a bearing from one town to another that's near these degrees.
@@ -224,7 +232,10 @@ test "at day 0, no one doubt draws a road over two days longer than its guess" (
   expect honors_each_doubt(seed)
 }
 
-test "at day 0, no set of doubts draws a road over two days longer than its guess" (seed: Seed, choice: u8) {
+test "at day 0, no set of doubts draws a road over two days longer than its guess" (
+  seed: Seed,
+  choice: u8,
+) {
   set_time_limit(120s)
   expect honors_guesses(world.generate(seed), doubts_of(choice))
 }

@@ -32,6 +32,7 @@ test "tabbing to Dunmarrow on a zoomed map brings it into view, and the whole ma
   for _ in 0..2 { tab.click("Zoom in") }
   wait(1s)
   zoomed = map_in_frame(tab)
+  expect not is_in_view(tab, "Dunmarrow")
   tab.focus(css(".zoomable-frame"))
   for town in towns[..5] { tab_to(tab, town) }
   expect is_in_view(tab, "Dunmarrow") and map_in_frame(tab).width.is_near(zoomed.width, 0.01)

@@ -108,12 +108,20 @@ test "the reckoning has each traveled road once, as she first took it, under the
   expect cells.chunks(5).map(row => row.join(", ")).sorted() == rows.sorted()
 }
 
-test "a rumor's days don't cover those of a traveled road that it crosses" {
-  tab = open_saved(285, [22, 22, 4, 17, 18, 10, 9, 16, 15, 0, 5, 6, 3, 20, 23])
-  discs =
-    [15, 21].map(road => points_in(tab, ".roads > :nth-child({road + 1}) .days", "transform")[0])
+fn middle_of(curve: [Point]) -> Point { (curve[0] + curve[1] * 2.0 + curve[2]) / 4.0 }
 
-  // Each disc is 19 across.
+test "a rumor's days don't cover those of a traveled road that it crosses" {
+  set_time_limit(120s)
+  tab = open_saved(415, [4, 8, 11, 9, 1, 10, 9, 1, 10, 10, 10, 11, 7, 0, 15, 16, 6, 5, 13, 12, 3])
+  roads = [6, 17].map(road => ".roads > :nth-child({road + 1})")
+  expect roads.map(road => tab.count(css("{road} .traveled"))) == [1, 0]
+
+  // Each disc is 19 across, and these two would overlap in the middles of their roads.
+  (traveled, rumored) = (track(tab, ".map", 6), track(tab, ".map", 17))
+  expect geometry.do_cross(traveled[0], traveled[2], rumored[0], rumored[2])
+  expect distance(middle_of(traveled), middle_of(rumored)) < 19.0
+
+  discs = roads.map(road => points_in(tab, "{road} .days", "transform")[0])
   expect distance(discs[0], discs[1]) >= 19.0
 }
 
