@@ -2,7 +2,7 @@ import test_tabs { BrowserTab, css, open_tab, wait }
 import ./geometry { distance }
 import ./ink
 import ./page_helpers {
-  days_apart, doubted, drawn_links, open_game, open_saved, points_in, quick_win, reach,
+  days_apart, doubted, drawn_links, open_game, open_saved, points_in, quick_win, reach, roads_out,
   silver_on_57, store_save, tallies, targets, town_at, track, visit, whereabouts,
 }
 import ./world
@@ -17,6 +17,17 @@ test "the first map shows every name, and the days that each merchant told" {
   expect tallies(tab) == ["0", "0 of 7", "0 of 3"]
   expect whereabouts(tab) == ["Velm", "The town of the blue dome"]
   expect tab.texts(css(".roads-out strong")) == ["Kessock", "Farrow", "Jorvale", "Yarrow", "Corvo"]
+}
+
+test "the first journey goes as README.md says" {
+  tab = open_game()
+  expect roads_out(tab).has("Yarrow: 16 days, says Oda") and tab.count(css(".monster")) == 7
+  visit(tab, ["Yarrow"])
+  expect tab.texts(css(".traveled .days")) == ["8"] and tallies(tab)[1] == "1 of 7"
+  expect tab.count(css(".monster")) == 6 and tab.count(css(".suspect")) == 3
+  expect tab.texts(css(".journal li")) == [
+    "Day 8. Velm to Yarrow in 8 days. Oda the salt carrier swore it was 16! Something large leaves the sea in a sulk.",
+  ]
 }
 
 test "from day 0 the page gives the map's number and its fewest days" {
